@@ -1,0 +1,33 @@
+# Notes
+
+## Open questions
+SPEC.md is a short brief. These are the places where it's silent and the answer matters.
+
+1. **A real cold spot can be taken for a faulty sensor.** If the salt is cold at only one or two
+   sensors, their verdicts look just like those of broken instruments, and the spec's rule calls
+   them faulty. So every reading is always shown, and not only when no explanation fits. Should a
+   faulty sensor that reads low also raise an alarm?
+2. **When does an explanation fit?** Here it fits if every reported disagreement involves one of its
+   sensors. Nothing is assumed of a faulty instrument: it may read right and lie, or be off by just
+   enough to upset one neighbor. Assuming that it always fails a sound neighbor's test would decide
+   more cases, but a liar with a good reading could then get a sound sensor called faulty.
+3. **What does "cleared" mean?** A fault that doesn't show can never be ruled out, so "in no
+   explanation" would clear nobody in a healthy ring. A sensor is cleared if every explanation that
+   includes it leaves out a neighbor who vouches for it, and leaves out nobody who is in dispute
+   with it. Somebody who isn't called faulty also has to vouch for it.
+4. **Who is a neighbor?** The two nearest sensors on each side. With one on each side, a bad sensor
+   could never be told from two bad neighbors, and two dead nodes would cut the ring.
+5. **How far does a fault reach?** To an instrument's reading and its own verdicts. It shows one
+   reading in a round, and its radio doesn't forge other sensors' reports or round numbers.
+
+## Rules that must always hold
+1. A sensor is called faulty only if every explanation that fits includes it.
+2. While at most two instruments are faulty, a sound sensor is never called faulty, whatever those
+   two say and whichever reports go missing.
+3. While at most two instruments are faulty, a cleared sensor is sound, or reads within the
+   tolerance of a sound one. Silence never clears a sensor.
+4. When no explanation fits, nobody is blamed or cleared, and I'm shown the readings.
+5. Verdicts from different measuring rounds are never combined, however late a message comes.
+6. A restart never makes a node give two readings for one round.
+7. Once the reports get through, every node names the one or two sensors that are plainly off, and
+   clears the rest, in any ring of five or more.
