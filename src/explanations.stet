@@ -1,0 +1,81 @@
+// The sets of at most two faulty instruments that could account for a round's verdicts.
+import ./evidence { Evidence }
+import ./ring { Ring, Sensor }
+
+// The instruments that are supposed to be faulty. The smaller of two comes first.
+pub type Explanation = nobody | one(Sensor) | two(Sensor, Sensor)
+
+pub fn Explanation.includes(self, sensor: Sensor) -> Bool {
+  match self {
+    :nobody => false
+    :one(only) => sensor == only
+    :two(first, second) => sensor == first or sensor == second
+  }
+}
+
+pub spec fn is_in_ring(explanation: Explanation, ring: Ring) -> Bool {
+  match explanation {
+    :nobody => true
+    :one(only) => only < ring.size
+    :two(first, second) => first < second < ring.size
+  }
+}
+
+// Two sound sensors never disagree. Nothing at all is assumed of a faulty one, nor of a test whose
+// verdict is missing.
+pub spec fn is_allowed(explanation: Explanation, ring: Ring, evidence: Evidence) -> Bool {
+  is_in_ring(explanation, ring) and every verdict in evidence.verdicts {
+    if not explanation.includes(verdict.judge) and not explanation.includes(verdict.subject) {
+      verdict.outcome == :agrees
+    }
+  }
+}
+
+fn candidates(ring: Ring) -> List<Explanation> {
+  claim every explanation: Explanation { result.has(explanation) == is_in_ring(explanation, ring) }
+
+  var found: List<Explanation> = [:nobody]
+  for second in 0..ring.size {
+    invariant every explanation: Explanation {
+      found.has(explanation) == is_in_ring(explanation, Ring { ..ring, size: second })
+    }
+
+    found.push(:one(second))
+    for first in 0..second {
+      invariant every explanation: Explanation {
+        found.has(explanation)
+          == (is_in_ring(explanation, Ring { ..ring, size: second })
+            or explanation == :one(second)
+            or (explanation is :two(a, b) and a < first and b == second))
+      }
+
+      found.push(:two(first, second))
+    }
+  }
+
+  found
+}
+
+pub fn allowed(ring: Ring, evidence: Evidence) -> List<Explanation> {
+  claim every explanation: Explanation {
+    result.has(explanation) == is_allowed(explanation, ring, evidence)
+  }
+
+  disputes = evidence.verdicts.keys().filter(verdict => verdict.outcome == :disagrees)
+  candidates(ring).filter(explanation => {
+    disputes.all(
+      dispute => explanation.includes(dispute.judge) or explanation.includes(dispute.subject)
+    )
+  })
+}
+
+// The allowed explanations that have no sensor to spare. Each of the others contains one of these.
+pub fn smallest(ring: Ring, evidence: Evidence) -> List<Explanation> {
+  fitting = allowed(ring, evidence)
+  singles = fitting.filter(explanation => explanation is :one(_))
+  fitting.filter(explanation => match explanation {
+    :nobody => true
+    :one(_) => not fitting.has(:nobody)
+    :two(first, second) => not singles.has(:one(first)) and not singles.has(:one(second))
+  })
+}

@@ -1,0 +1,23 @@
+import ./samples { heard, ring_of }
+
+test "with no disagreement, every set of up to two sensors fits" {
+  expect allowed(ring_of(8), heard()).size == 1 + 8 + 28
+  expect smallest(ring_of(8), heard()) == [:nobody]
+}
+
+test "an accusation may be the fault of either side" {
+  expect smallest(ring_of(8), heard([(2, 3)])) == [:one(2), :one(3)]
+}
+
+test "two accusers may both be faulty, but three can't be" {
+  expect smallest(ring_of(8), heard([(2, 3), (4, 3)])) == [:one(3), :two(2, 4)]
+  expect smallest(ring_of(8), heard([(2, 3), (4, 3), (5, 3)])) == [:one(3)]
+}
+
+test "a sensor that agrees with its neighbors may still be lying" {
+  expect allowed(ring_of(8), heard([(2, 3)], agrees: [(3, 2), (1, 2), (4, 2)])).has(:one(2))
+}
+
+test "nothing explains three separate disputes" {
+  expect allowed(ring_of(8), heard([(0, 1), (2, 3), (4, 5)])).is_empty()
+}
