@@ -1,6 +1,7 @@
 // Helpers that build evidence for tests.
-import ./evidence { Evidence, Verdict }
-import ./ring { Ring, Sensor }
+import ./diagnosis { Diagnosis }
+import ./evidence { Evidence, Outcome, Verdict }
+import ./ring { Celsius, Ring, Sensor }
 
 pub fn ring_of(size: Size) -> Ring { Ring { size, tolerance: 3 } }
 
@@ -16,4 +17,37 @@ pub fn heard(disagrees: [(Sensor, Sensor)] = [], agrees: [(Sensor, Sensor)] = []
   }
 
   evidence
+}
+
+// Every verdict that honest judges give on these readings, apart from tests of or by `silent`.
+pub fn honest(readings: [Celsius], silent: [Sensor] = []) -> Evidence {
+  ring = ring_of(readings.size)
+  var evidence = Evidence(1)
+  for judge, reading in readings {
+    if silent.has(judge) { continue }
+    evidence.add_reading(judge, reading)
+    for subject in ring.neighbors(judge).filter(subject => not silent.has(subject)) {
+      outcome: Outcome = if ring.readings_agree(reading, readings[subject]) {
+        :agrees
+      } else {
+        :disagrees
+      }
+
+      evidence.add_verdict(Verdict { round: 1, judge, subject, outcome })
+    }
+  }
+
+  evidence
+}
+
+// One letter for each sensor: "." if it's cleared, "F" if faulty and "?" if undecided.
+pub fn letters(diagnosis: Diagnosis) -> Text {
+  :explained(standings) = diagnosis else return "unexplained"
+  standings
+    .map(standing => match standing {
+      :cleared => "."
+      :faulty => "F"
+      :undecided => "?"
+    })
+    .join("")
 }
