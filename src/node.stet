@@ -1,0 +1,77 @@
+// The rules that each node follows. A node has no clock and no network of its own: whatever drives
+// it says when to measure, hands it messages, and keeps sending its `evidence` to its `neighbors`.
+// Since every message has all that its sender knows, any later one makes up for one that's lost.
+import ./evidence { Evidence, RoundNumber, Verdict }
+import ./ring { Celsius, Ring, Sensor }
+
+pub data Measurement { round: RoundNumber, reading: Celsius }
+
+pub type Node {
+  pub readonly ring: Ring,
+  pub readonly sensor: Sensor,
+  pub readonly neighbors: List<Sensor>,
+
+  // The latest measurement. It's written to lasting memory before anything more is sent, and is all
+  // that survives a restart.
+  pub readonly saved: Measurement?,
+  pub readonly evidence: Evidence,
+}
+  claim every neighbor in @neighbors { @ring.are_neighbors(@sensor, neighbor) }
+
+// Starts a node, with what it had saved if this is a restart. It doesn't measure again, since the
+// salt may have changed since its neighbors measured.
+pub fn Node.new(ring: Ring, sensor: Sensor, saved: Measurement? = none) -> Node {
+  claim result.saved == saved
+  claim if saved is some(last) {
+    result.evidence.round == last.round and result.evidence.readings.get(sensor) == last.reading
+  }
+
+  neighbors = ring.neighbors(sensor)
+  evidence = if saved is some(last) { own_evidence(sensor, last) } else { Evidence(0) }
+  Node { ring, sensor, neighbors, saved, evidence }
+}
+
+fn own_evidence(sensor: Sensor, measurement: Measurement) -> Evidence {
+  var evidence = Evidence(measurement.round)
+  evidence.add_reading(sensor, measurement.reading)
+  evidence
+}
+
+pub fn Node.measure(edit self, measurement: Measurement) {
+  // A round is measured only once.
+  claim if old @saved is some(last) and measurement.round <= last.round {
+    identical(self, old self)
+  } else {
+    @saved == measurement
+  }
+
+  if @saved is some(last) and measurement.round <= last.round { return }
+  @saved = measurement
+  @receive(own_evidence(@sensor, measurement))
+}
+
+// A node that missed a round's measuring still joins it here. It has no reading to judge by, but it
+// passes on the others' reports.
+pub fn Node.receive(edit self, message: Evidence) {
+  claim @evidence.round == max(old @evidence.round, message.round)
+  claim @saved == old @saved
+
+  @evidence.merge(message)
+  for neighbor in @neighbors {
+    if judge(@ring, @sensor, neighbor, @evidence) is some(verdict) {
+      @evidence.add_verdict(verdict)
+    }
+  }
+}
+
+// Returns none until both readings of the round are known.
+fn judge(ring: Ring, sensor: Sensor, neighbor: Sensor, evidence: Evidence) -> Verdict? {
+  own = try evidence.readings.get(sensor)
+  theirs = try evidence.readings.get(neighbor)
+  Verdict {
+    round: evidence.round,
+    judge: sensor,
+    subject: neighbor,
+    outcome: if ring.readings_agree(own, theirs) { :agrees } else { :disagrees },
+  }
+}
