@@ -1,0 +1,55 @@
+import ./diagnosis { diagnose }
+import ./samples { honest, letters, ring_of }
+
+fn plan_for(size: Size) -> Plan { Plan { ring: ring_of(size), ticks_per_round: 40 } }
+
+fn run(plan: Plan, rounds: [List<Celsius>]) -> Simulation {
+  var simulation = Simulation(plan)
+  for readings in rounds { simulation.run_round(readings) }
+  simulation
+}
+
+// What each node concludes.
+fn Simulation.conclusions(self) -> List<Text> {
+  @nodes.map(node => letters(diagnose(node.ring, node.evidence)))
+}
+
+// Readings that are all the same, apart from those of the `cold` sensors.
+fn readings_with(size: Size, cold: [Int]) -> List<Celsius> {
+  List.filled_by(size, sensor => if cold.has(sensor) {
+    Celsius.units(400_00)
+  } else {
+    Celsius.units(565_00)
+  })
+}
+
+test "gossip brings every verdict to every node, though half of it is lost" {
+  readings = readings_with(12, [3])
+  plan = Plan { ..plan_for(12), conditions: Conditions { loss: 50, max_delay: 4 } }
+  expect run(plan, [readings]).nodes.all(node => node.evidence == honest(readings))
+}
+
+test "every node finds any one or two sensors that are plainly off" {
+  for size in 5..=9 {
+    for second in 0..size {
+      for first in 0..=second {
+        plan = Plan { ..plan_for(size), ticks_per_round: 4 }
+        expected =
+          List.filled_by(size, at => if at == first or at == second { "F" } else { "." }).join("")
+        expect run(plan, [readings_with(size, [first, second])]).conclusions()
+          == List.filled(size, expected)
+      }
+    }
+  }
+}
+
+test "late messages about last round's faults don't count in this one" (seed: Int) {
+  plan = Plan { ..plan_for(6), conditions: Conditions { max_delay: 10 }, seed }
+  simulation = run(plan, [readings_with(6, [0, 1]), readings_with(6, [4])])
+  expect simulation.conclusions().all(found => found == "....F.")
+}
+
+test "when every message is lost, nothing is decided" {
+  plan = Plan { ..plan_for(5), conditions: Conditions { loss: 100 } }
+  expect run(plan, [readings_with(5, [1])]).conclusions().all(found => found == "?????")
+}
