@@ -1,5 +1,6 @@
 // The values on the command line that have a syntax of their own.
-import ./ring { Celsius }
+import ./ring { Celsius, Sensor }
+import ./simulation { Outage }
 
 // One round's readings in ring order, as in "565,566.5,564".
 pub data Readings { values: List<Celsius> }
@@ -15,5 +16,38 @@ pub Readings is FromText {
     var values = List<Celsius>()
     for piece in text.split(',') { values.push(try Celsius.read(piece.trim())) }
     Readings { values }
+  }
+}
+
+// Reads a number that counts from 1.
+fn read_ordinal(text: Str) -> Int? {
+  number = try text.to_int()
+  if number >= 1 { number } else { none }
+}
+
+fn read_sensor(text: Str) -> Sensor? { Sensor.of((try read_ordinal(text)) - 1) }
+
+// An outage: "4" for the whole run, "4:10" for one tick, "4:10-20", or "4:10-" for the rest of it.
+pub data Down { outage: Outage }
+
+pub Down is Shown {
+  fn text(self) -> Text {
+    last = @outage.last.map(tick => "{tick}") else ""
+    "{@outage.sensor + 1}:{@outage.first}-{last}"
+  }
+}
+
+pub Down is FromText {
+  misfit = "has to be a sensor and its ticks, counted from 1, as in 4, 4:10, 4:10-20 or 4:10-"
+
+  fn read(text: Str) -> Down? {
+    (number, ticks) = text.cut(':')
+    sensor = try read_sensor(number)
+    (start, end) = (ticks else "1-").cut('-')
+    first = try read_ordinal(start)
+    if end == "" { return Down { outage: Outage { sensor, first } } }
+    last = try read_ordinal(end else start)
+    if last < first { return none }
+    Down { outage: Outage { sensor, first, last } }
   }
 }

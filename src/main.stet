@@ -1,7 +1,7 @@
 // The command: simulates a round for each list of readings, and prints what the nodes conclude.
 import cli
 import io
-import ./arguments { Readings }
+import ./arguments { Down, Readings }
 import ./network { Conditions, Percent, Ticks }
 import ./report
 import ./ring { Ring, Tolerance }
@@ -19,6 +19,7 @@ data Options {
   ticks: Ticks = 40,     // how long a round lasts; each node gossips once in a tick
   loss: Percent = 0,     // the share of messages that the network loses
   delay: Ticks = 1,      // the longest that a message takes
+  down: List<Down>,      // cut a node's power for these ticks of the run, as in 4:10-20
   seed: Int = 1,         // picks the run's random events
 }
 
@@ -26,7 +27,8 @@ Options is cli.Cli {
   rounds as "READINGS",
   tolerance as "-t --tolerance DEGREES",
   loss as "--loss PERCENT",
-  delay as "--delay TICKS"
+  delay as "--delay TICKS",
+  down as "--down SENSOR:TICKS"
 }
 
 fn make_plan(options: Options) -> Plan {
@@ -36,10 +38,16 @@ fn make_plan(options: Options) -> Plan {
     fail cli.invalid(program, "every round needs the same number of readings")
   }
 
+  outages = options.down.map(down => down.outage)
+  if outages.any(outage => outage.sensor >= size) {
+    fail cli.invalid(program, "--down names a sensor that isn't in the ring")
+  }
+
   Plan {
     ring: Ring { size, tolerance: options.tolerance },
     ticks_per_round: options.ticks,
     conditions: Conditions { loss: options.loss, max_delay: options.delay },
+    outages,
     seed: options.seed,
   }
 }

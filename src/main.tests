@@ -82,6 +82,13 @@ test "nodes that know different things get a table each" with scenarios {
   )
 }
 
+test "a node that's down, or still in an old round, gives no diagnosis" with scenarios {
+  with_tool(() => {
+    output = run_command("-t 1 --ticks 5 --down 1:6-9 --down 2:6- --down 3:6- 1,1,9 1,1,1").stdout
+    expect output.ends_with("Round 2, node 1: missed this round\n\nRound 2, nodes 2, 3: down\n\n")
+  })
+}
+
 test "a seed repeats its run, and another gives another" with scenarios {
   with_tool(() => {
     lossy = "-t 3 --loss 60 --delay 2 --ticks 4 565,565,400,565,565,565"
@@ -96,6 +103,7 @@ table Mistake   | arguments: Str          | message: Str {
   tiny_ring     | "-t 1 1,2"              | "a ring needs at least 3 sensors"
   uneven_rounds | "-t 1 1,2,3 1,2,3,4"    | "every round needs the same number of readings"
   over_100      | "-t 1 1,2,3 --loss 101" | "--loss: has to be from 0 to 100"
+  no_such_node  | "-t 1 1,2,3 --down 4"   | "--down names a sensor that isn't in the ring"
   no_ticks      | "-t 1 1,2,3 --ticks 0"  | "--ticks: has to be at least 1"
   no_number     | "-t 1 1,,3"             | "READINGS has to be numbers with at most two decimals and commas between, as in 565,566.5,564"
 }

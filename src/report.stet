@@ -3,6 +3,7 @@ import unicode
 import ./diagnosis { Diagnosis, diagnose }
 import ./evidence { Evidence }
 import ./explanations { Explanation }
+import ./node { Node }
 import ./ring { Ring, Sensor }
 import ./simulation { Simulation }
 
@@ -10,7 +11,7 @@ import ./simulation { Simulation }
 pub fn describe_round(simulation: Simulation) -> Text {
   var groups = Map<Text, List<Sensor>>()
   for node in simulation.nodes {
-    groups.get_or_insert(describe_view(node.ring, node.evidence), []).push(node.sensor)
+    groups.get_or_insert(describe_node(node, simulation), []).push(node.sensor)
   }
 
   groups
@@ -19,6 +20,14 @@ pub fn describe_round(simulation: Simulation) -> Text {
       "Round {simulation.round}, {noun} {number_list(sensors)}: {view}\n"
     })
     .join("")
+}
+
+fn describe_node(node: Node, simulation: Simulation) -> Text {
+  if simulation.is_down(node.sensor) { return "down\n" }
+
+  // What it knows of an earlier round mustn't pass for this one's.
+  if node.evidence.round != simulation.round { return "missed this round\n" }
+  describe_view(node.ring, node.evidence)
 }
 
 fn describe_view(ring: Ring, evidence: Evidence) -> Text {

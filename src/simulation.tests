@@ -53,3 +53,35 @@ test "when every message is lost, nothing is decided" {
   plan = Plan { ..plan_for(5), conditions: Conditions { loss: 100 } }
   expect run(plan, [readings_with(5, [1])]).conclusions().all(found => found == "?????")
 }
+
+test "a node that restarts, even twice, catches up with the rest" {
+  readings = readings_with(8, [2])
+  outages: List<Outage> = [
+    Outage { sensor: 2, first: 2, last: 9 },
+    Outage { sensor: 2, first: 30, last: 30 },
+  ]
+  simulation = run(Plan { ..plan_for(8), outages }, [readings])
+  expect simulation.nodes.all(node => node.evidence == honest(readings))
+}
+
+test "a restart wipes what the node had heard" {
+  plan = Plan { ..plan_for(8), outages: [Outage { sensor: 2, first: 40 }] }
+  expect run(plan, [readings_with(8, [])]).conclusions()[2] == "????????"
+}
+
+test "a node that missed the measuring catches up, and its old reading isn't used" {
+  plan = Plan { ..plan_for(8), outages: [Outage { sensor: 2, first: 35, last: 45 }] }
+  simulation = run(plan, [readings_with(8, [2]), readings_with(8, [5])])
+  expect simulation.conclusions().all(found => found == "..?..F..")
+}
+
+test "gossip gets past two dead nodes" {
+  for second in 1..8 {
+    plan = Plan { ..plan_for(8), outages: [Outage { sensor: 0 }, Outage { sensor: second }] }
+    readings = readings_with(8, [])
+    for node in run(plan, [readings]).nodes {
+      if node.sensor == 0 or node.sensor == second { continue }
+      expect node.evidence == honest(readings, silent: [0, second])
+    }
+  }
+}
