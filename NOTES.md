@@ -31,3 +31,11 @@ SPEC.md is a short brief. These are the places where it's silent and the answer 
 6. A restart never makes a node give two readings for one round.
 7. Once the reports get through, every node names the one or two sensors that are plainly off, and
    clears the rest, in any ring of five or more.
+
+## Other rules
+- A difference of exactly the tolerance still agrees.
+- If a sensor gives both outcomes for one test, both count: it's in dispute, and it's a witness.
+- A liar bends only what it sends. Its own node still knows its true verdicts, so that node's table
+  may differ from the others'.
+- A node that's down at a round's first tick has no reading for that round, even if it comes back.
+- A message that reaches a node while it's down is lost.

@@ -1,4 +1,6 @@
 // The values on the command line that have a syntax of their own.
+import ./evidence { Outcome }
+import ./lies { Lie }
 import ./ring { Celsius, Sensor }
 import ./simulation { Outage }
 
@@ -49,5 +51,30 @@ pub Down is FromText {
     last = try read_ordinal(end else start)
     if last < first { return none }
     Down { outage: Outage { sensor, first, last } }
+  }
+}
+
+// The tests that a lie is about: "3:4" for sensor 3's test of sensor 4, or "3" for all of its
+// tests.
+pub data Tests { judge: Sensor, subject: Sensor? }
+
+pub fn Tests.reported_as(self, outcome: Outcome) -> Lie {
+  Lie { judge: @judge, subject: @subject, outcome }
+}
+
+pub Tests is Shown {
+  fn text(self) -> Text {
+    if @subject is some(subject) { "{@judge + 1}:{subject + 1}" } else { "{@judge + 1}" }
+  }
+}
+
+pub Tests is FromText {
+  misfit = "has to be a sensor, or a sensor and its neighbor, counted from 1, as in 3 or 3:4"
+
+  fn read(text: Str) -> Tests? {
+    (first, second) = text.cut(':')
+    judge = try read_sensor(first)
+    some(subject) = second else return Tests { judge, subject: none }
+    Tests { judge, subject: try read_sensor(subject) }
   }
 }

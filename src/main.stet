@@ -1,7 +1,7 @@
 // The command: simulates a round for each list of readings, and prints what the nodes conclude.
 import cli
 import io
-import ./arguments { Down, Readings }
+import ./arguments { Down, Readings, Tests }
 import ./network { Conditions, Percent, Ticks }
 import ./report
 import ./ring { Ring, Tolerance }
@@ -20,6 +20,8 @@ data Options {
   loss: Percent = 0,     // the share of messages that the network loses
   delay: Ticks = 1,      // the longest that a message takes
   down: List<Down>,      // cut a node's power for these ticks of the run, as in 4:10-20
+  accuse: List<Tests>,   // make a sensor always disagree, with one neighbor (3:4) or all (3)
+  vouch: List<Tests>,    // make it always agree; with --accuse too, it says either at random
   seed: Int = 1,         // picks the run's random events
 }
 
@@ -28,7 +30,9 @@ Options is cli.Cli {
   tolerance as "-t --tolerance DEGREES",
   loss as "--loss PERCENT",
   delay as "--delay TICKS",
-  down as "--down SENSOR:TICKS"
+  down as "--down SENSOR:TICKS",
+  accuse as "--accuse SENSOR:NEIGHBOR",
+  vouch as "--vouch SENSOR:NEIGHBOR"
 }
 
 fn make_plan(options: Options) -> Plan {
@@ -43,11 +47,22 @@ fn make_plan(options: Options) -> Plan {
     fail cli.invalid(program, "--down names a sensor that isn't in the ring")
   }
 
+  ring = Ring { size, tolerance: options.tolerance }
+  lies = options.accuse.map(tests => tests.reported_as(:disagrees))
+    + options.vouch.map(tests => tests.reported_as(:agrees))
+  for lie in lies {
+    if lie.judge >= size { fail cli.invalid(program, "a liar has to be in the ring") }
+    if lie.subject is some(subject) and not ring.are_neighbors(lie.judge, subject) {
+      fail cli.invalid(program, "a sensor tests only the two nearest on each side")
+    }
+  }
+
   Plan {
-    ring: Ring { size, tolerance: options.tolerance },
+    ring,
     ticks_per_round: options.ticks,
     conditions: Conditions { loss: options.loss, max_delay: options.delay },
     outages,
+    lies,
     seed: options.seed,
   }
 }

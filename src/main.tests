@@ -89,6 +89,30 @@ test "a node that's down, or still in an old round, gives no diagnosis" with sce
   })
 }
 
+// Nodes 1 and 2 know of the disagreement between them that they hide from the rest.
+test "--accuse and --vouch bend the verdicts" with scenarios {
+  expect_output(
+    "-t 3 --vouch 1 --vouch 2:1 --accuse 2:4 400,565,565,565,565",
+    """
+      Round 1, nodes 1, 2: explained by faults in 1 and 2, or faults in 1 and 4
+      sensor  reading  standing   in dispute with
+           1   400.00  faulty     2-5
+           2   565.00  undecided  1, 4
+           3   565.00  cleared    1
+           4   565.00  undecided  1, 2
+           5   565.00  cleared    1
+
+      Round 1, nodes 3-5: explained by faults in 1 and 2, or faults in 1 and 4
+      sensor  reading  standing   in dispute with
+           1   400.00  faulty     3-5
+           2   565.00  undecided  4
+           3   565.00  cleared    1
+           4   565.00  undecided  1, 2
+           5   565.00  cleared    1
+      """,
+  )
+}
+
 test "a seed repeats its run, and another gives another" with scenarios {
   with_tool(() => {
     lossy = "-t 3 --loss 60 --delay 2 --ticks 4 565,565,400,565,565,565"
@@ -97,15 +121,17 @@ test "a seed repeats its run, and another gives another" with scenarios {
   })
 }
 
-table Mistake   | arguments: Str          | message: Str {
-  no_tolerance  | "1,2,3"                 | "--tolerance is needed"
-  negative      | "-t -1 1,2,3"           | "--tolerance: can't be negative"
-  tiny_ring     | "-t 1 1,2"              | "a ring needs at least 3 sensors"
-  uneven_rounds | "-t 1 1,2,3 1,2,3,4"    | "every round needs the same number of readings"
-  over_100      | "-t 1 1,2,3 --loss 101" | "--loss: has to be from 0 to 100"
-  no_such_node  | "-t 1 1,2,3 --down 4"   | "--down names a sensor that isn't in the ring"
-  no_ticks      | "-t 1 1,2,3 --ticks 0"  | "--ticks: has to be at least 1"
-  no_number     | "-t 1 1,,3"             | "READINGS has to be numbers with at most two decimals and commas between, as in 565,566.5,564"
+table Mistake   | arguments: Str                  | message: Str {
+  no_tolerance  | "1,2,3"                         | "--tolerance is needed"
+  negative      | "-t -1 1,2,3"                   | "--tolerance: can't be negative"
+  tiny_ring     | "-t 1 1,2"                      | "a ring needs at least 3 sensors"
+  uneven_rounds | "-t 1 1,2,3 1,2,3,4"            | "every round needs the same number of readings"
+  over_100      | "-t 1 1,2,3 --loss 101"         | "--loss: has to be from 0 to 100"
+  no_such_node  | "-t 1 1,2,3 --down 4"           | "--down names a sensor that isn't in the ring"
+  no_such_liar  | "-t 1 1,2,3 --vouch 4"          | "a liar has to be in the ring"
+  too_far       | "-t 1 1,2,3,4,5,6 --accuse 1:4" | "a sensor tests only the two nearest on each side"
+  no_ticks      | "-t 1 1,2,3 --ticks 0"          | "--ticks: has to be at least 1"
+  no_number     | "-t 1 1,,3"                     | "READINGS has to be numbers with at most two decimals and commas between, as in 565,566.5,564"
 }
 
 test "a mistake in the arguments is refused" with scenarios {

@@ -1,6 +1,7 @@
 // Drives a ring of nodes over the simulated network, a tick at a time.
 import random
 import ./evidence { RoundNumber }
+import ./lies { Lie, distort }
 import ./network { Conditions, Network, Ticks }
 import ./node { Measurement, Node }
 import ./ring { Celsius, Ring, Sensor }
@@ -14,6 +15,7 @@ pub data Plan {
   ticks_per_round: Ticks,
   conditions: Conditions = Conditions {},
   outages: List<Outage> = [],
+  lies: List<Lie> = [],
   seed: Int = 1,
 }
 
@@ -26,6 +28,7 @@ fn Plan.is_down(self, sensor: Sensor, tick: Int) -> Bool {
 pub type Simulation {
   plan: Plan,
   network: Network,
+  liars_rng: random.Rng,
   tick: Int,
   pub readonly round: RoundNumber,
   pub readonly nodes: List<Node>,
@@ -35,6 +38,7 @@ pub fn Simulation.new(plan: Plan) -> Simulation {
   Simulation {
     plan,
     network: Network(plan.conditions, random.stream(plan.seed, 0)),
+    liars_rng: random.stream(plan.seed, 1),
     tick: 0,
     round: 0,
     nodes: plan.ring.sensors().map(sensor => Node(plan.ring, sensor)),
@@ -73,8 +77,12 @@ fn Simulation.measure(edit self, readings: [Celsius]) {
 fn Simulation.gossip(edit self) {
   for node in @nodes {
     if @is_down(node.sensor) { continue }
-    message = Frozen.of(node.evidence)
-    for neighbor in node.neighbors { @network.send(neighbor, message) }
+    truth = Frozen.of(node.evidence)
+    is_liar = @plan.lies.any(lie => lie.judge == node.sensor)
+    for neighbor in node.neighbors {
+      message = if is_liar { Frozen.of(distort(node, @plan.lies, edit @liars_rng)) } else { truth }
+      @network.send(neighbor, message)
+    }
   }
 
   for packet in @network.tick() {

@@ -85,3 +85,33 @@ test "gossip gets past two dead nodes" {
     }
   }
 }
+
+// What node 7 of eight concludes. It's never one of the liars.
+fn verdict_despite(lies: List<Lie>, cold: [Int] = [], outages: List<Outage> = []) -> Text {
+  run(Plan { ..plan_for(8), lies, outages }, [readings_with(8, cold)]).conclusions()[7]
+}
+
+test "a bad sensor can't hide by agreeing with everyone" {
+  expect verdict_despite([Lie { judge: 2, outcome: :agrees }], cold: [2]) == "..F....."
+}
+
+test "a sensor that reads well, and accuses everyone, is faulty" {
+  expect verdict_despite([Lie { judge: 2, outcome: :disagrees }]) == "..F....."
+}
+
+test "two liars can't frame a sound sensor" {
+  lies: List<Lie> = [
+    Lie { judge: 2, subject: 3, outcome: :disagrees },
+    Lie { judge: 4, subject: 3, outcome: :disagrees },
+  ]
+  expect verdict_despite(lies) == "..???..."
+}
+
+test "a liar can't get a bad sensor cleared" {
+  expect verdict_despite([Lie { judge: 3, outcome: :agrees }], cold: [2]) == "..F....."
+}
+
+test "a two-faced sensor is caught" {
+  lies: List<Lie> = [Lie { judge: 2, outcome: :agrees }, Lie { judge: 2, outcome: :disagrees }]
+  expect verdict_despite(lies) == "..F....."
+}

@@ -1,0 +1,33 @@
+// How a simulated faulty instrument bends its verdicts. The nodes' own rules know nothing of this.
+import random
+import ./evidence { Evidence, Outcome, Verdict }
+import ./node { Node }
+import ./ring { Sensor }
+
+// `judge` reports this outcome for `subject`, or with no subject, for all of its neighbors.
+pub data Lie { judge: Sensor, subject: Sensor? = none, outcome: Outcome }
+
+fn Lie.is_about(self, judge: Sensor, subject: Sensor) -> Bool {
+  @judge == judge and (@subject else subject) == subject
+}
+
+// The message that a node sends in place of its evidence. If several lies are about one test, each
+// message picks one, so that different neighbors may be told different things.
+pub fn distort(node: Node, lies: [Lie], edit rng: random.Rng) -> Evidence {
+  round = node.evidence.round
+  var message = Evidence(round)
+  for sensor, reading in node.evidence.readings { message.add_reading(sensor, reading) }
+  for verdict in node.evidence.verdicts {
+    is_replaced =
+      verdict.judge == node.sensor and lies.any(lie => lie.is_about(node.sensor, verdict.subject))
+    if not is_replaced { message.add_verdict(verdict) }
+  }
+
+  for subject in node.neighbors {
+    if rng.choice(lies.filter(lie => lie.is_about(node.sensor, subject))) is some(lie) {
+      message.add_verdict(Verdict { round, judge: node.sensor, subject, outcome: lie.outcome })
+    }
+  }
+
+  message
+}
