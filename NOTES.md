@@ -14,7 +14,8 @@ SPEC.md is a short brief. These are the places where it's silent and the answer 
 3. **What does "cleared" mean?** A fault that doesn't show can never be ruled out, so "in no
    explanation" would clear nobody in a healthy ring. A sensor is cleared if every explanation that
    includes it leaves out a neighbor who vouches for it, and leaves out nobody who is in dispute
-   with it. Somebody who isn't called faulty also has to vouch for it.
+   with it. Its reading also has to be known, and somebody who isn't called faulty has to vouch for
+   it.
 4. **Who is a neighbor?** The two nearest sensors on each side. With one on each side, a bad sensor
    could never be told from two bad neighbors, and two dead nodes would cut the ring.
 5. **How far does a fault reach?** To an instrument's reading and its own verdicts. It shows one

@@ -43,9 +43,10 @@ pub spec fn must_be_faulty(sensor: Sensor, ring: Ring, evidence: Evidence) -> Bo
 // A fault that doesn't show can never be ruled out. So a sensor is cleared if, even where an
 // explanation takes it as faulty, the sound sensors back its reading.
 pub spec fn can_be_cleared(sensor: Sensor, ring: Ring, evidence: Evidence) -> Bool {
-  (any explanation: Explanation {
-    is_allowed(explanation, ring, evidence) and has_sound_witness(sensor, explanation, evidence)
-  })
+  evidence.readings.has(sensor)
+    and (any explanation: Explanation {
+      is_allowed(explanation, ring, evidence) and has_sound_witness(sensor, explanation, evidence)
+    })
     and every explanation: Explanation {
       if is_allowed(explanation, ring, evidence) and explanation.includes(sensor) {
         has_sound_witness(sensor, explanation, evidence)
@@ -85,6 +86,9 @@ fn standing(sensor: Sensor, fitting: [Explanation], ring: Ring, evidence: Eviden
 
   if fitting.all(explanation => explanation.includes(sensor)) { return :faulty }
 
+  // Only liars can vouch for a reading that nobody has seen.
+  if not evidence.readings.has(sensor) { return :undecided }
+
   witnesses = judges(sensor, :agrees, evidence)
   against = opponents(sensor, evidence)
   prove every explanation: Explanation {
@@ -95,7 +99,7 @@ fn standing(sensor: Sensor, fitting: [Explanation], ring: Ring, evidence: Eviden
     has_sound_member(against, explanation) == has_sound_opponent(sensor, explanation, evidence)
   }
 
-  // Without this, a sensor that nobody has heard from could be cleared by elimination.
+  // Without this, a sensor that nobody has tested could be cleared by elimination.
   has_witness = fitting.any(explanation => has_sound_member(witnesses, explanation))
   is_backed = fitting.all(explanation => {
     not explanation.includes(sensor)

@@ -5,7 +5,8 @@ import ./ring { Celsius, Ring, Sensor }
 
 pub fn ring_of(size: Size) -> Ring { Ring { size, tolerance: 3 } }
 
-// Evidence that has just these verdicts, each given as (judge, subject).
+// Evidence that has just these verdicts, each given as (judge, subject), and their subjects'
+// readings.
 pub fn heard(disagrees: [(Sensor, Sensor)] = [], agrees: [(Sensor, Sensor)] = []) -> Evidence {
   var evidence = Evidence(1)
   for (judge, subject) in disagrees {
@@ -15,6 +16,8 @@ pub fn heard(disagrees: [(Sensor, Sensor)] = [], agrees: [(Sensor, Sensor)] = []
   for (judge, subject) in agrees {
     evidence.add_verdict(Verdict { round: 1, judge, subject, outcome: :agrees })
   }
+
+  for verdict in evidence.verdicts.keys() { evidence.add_reading(verdict.subject, 565) }
 
   evidence
 }

@@ -115,3 +115,8 @@ test "a two-faced sensor is caught" {
   lies: List<Lie> = [Lie { judge: 2, outcome: :agrees }, Lie { judge: 2, outcome: :disagrees }]
   expect verdict_despite(lies) == "..F....."
 }
+
+test "two liars can't get a dead sensor cleared" {
+  lies: List<Lie> = [Lie { judge: 1, outcome: :agrees }, Lie { judge: 3, outcome: :agrees }]
+  expect verdict_despite(lies, outages: [Outage { sensor: 2 }]) == "..?....."
+}
