@@ -3,8 +3,13 @@
 // Since every message has all that its sender knows, any later one makes up for one that's lost.
 import ./evidence { Evidence, RoundNumber, Verdict }
 import ./ring { Celsius, Ring, Sensor }
+import ./safety { World, is_truthful }
 
 pub data Measurement { round: RoundNumber, reading: Celsius }
+
+pub spec fn is_real(measurement: Measurement, sensor: Sensor, world: World) -> Bool {
+  measurement.round != world.round or world.readings.get(sensor) == measurement.reading
+}
 
 pub type Node {
   pub readonly ring: Ring,
@@ -26,6 +31,12 @@ pub fn Node.new(ring: Ring, sensor: Sensor, saved: Measurement? = none) -> Node 
     result.evidence.round == last.round and result.evidence.readings.get(sensor) == last.reading
   }
 
+  claim every world: World {
+    if saved is none or (saved is some(last) and is_real(last, sensor, world)) {
+      is_truthful(result.evidence, world)
+    }
+  }
+
   neighbors = ring.neighbors(sensor)
   evidence = if saved is some(last) { own_evidence(sensor, last) } else { Evidence(0) }
   Node { ring, sensor, neighbors, saved, evidence }
@@ -45,6 +56,14 @@ pub fn Node.measure(edit self, measurement: Measurement) {
     @saved == measurement
   }
 
+  claim every world: World {
+    if world.ring == @ring
+        and is_truthful(old @evidence, world)
+        and is_real(measurement, @sensor, world) {
+      is_truthful(@evidence, world)
+    }
+  }
+
   if @saved is some(last) and measurement.round <= last.round { return }
   @saved = measurement
   @receive(own_evidence(@sensor, measurement))
@@ -55,6 +74,11 @@ pub fn Node.measure(edit self, measurement: Measurement) {
 pub fn Node.receive(edit self, message: Evidence) {
   claim @evidence.round == max(old @evidence.round, message.round)
   claim @saved == old @saved
+  claim every world: World {
+    if world.ring == @ring and is_truthful(old @evidence, world) and is_truthful(message, world) {
+      is_truthful(@evidence, world)
+    }
+  }
 
   @evidence.merge(message)
   for neighbor in @neighbors {
