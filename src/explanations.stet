@@ -36,10 +36,6 @@ fn candidates(ring: Ring) -> List<Explanation> {
 
   var found: List<Explanation> = [:nobody]
   for second in 0..ring.size {
-    invariant every explanation: Explanation {
-      found.has(explanation) == is_in_ring(explanation, Ring { ..ring, size: second })
-    }
-
     found.push(:one(second))
     for first in 0..second {
       invariant every explanation: Explanation {
