@@ -31,7 +31,7 @@ SPEC.md is a short brief. These are the places where it's silent and the answer 
 5. Verdicts from different measuring rounds are never combined, however late a message comes.
 6. A restart never makes a node give two readings for one round.
 7. Once the reports get through, every node names the one or two sensors that are plainly off, and
-   clears the rest, in any ring of five or more.
+   clears the rest, in any ring of five or more whose nodes all measured.
 
 ## Other rules
 - A difference of exactly the tolerance still agrees.
