@@ -12,14 +12,28 @@ const reach = 2
 
 pub data Ring { size: Size, tolerance: Tolerance }
 
+// One step around the ring. The last sensor is followed by the first.
+pub spec fn Ring.after(self, sensor: Int) -> Int {
+  if sensor == @size - 1 { 0 } else { sensor + 1 }
+}
+
 pub fn Ring.are_neighbors(self, a: Sensor, b: Sensor) -> Bool {
   claim if result { a != b and a < @size and b < @size }
+
+  // They're one or two steps apart, in either direction.
+  claim if a != b and a < @size and b < @size {
+    result == (b == @after(a) or b == @after(@after(a)) or a == @after(b) or a == @after(@after(b)))
+  }
 
   gap = (a - b).abs()
   a < @size and b < @size and 0 < min(gap, @size - gap) <= reach
 }
 
-pub fn Ring.sensors(self) -> List<Sensor> { List.filled_by(@size, sensor => sensor) }
+pub fn Ring.sensors(self) -> List<Sensor> {
+  claim result.size == @size and every at, sensor in result { sensor == at }
+
+  List.filled_by(@size, sensor => sensor)
+}
 
 pub fn Ring.neighbors(self, sensor: Sensor) -> List<Sensor> {
   claim every other: Sensor { result.has(other) == @are_neighbors(sensor, other) }
