@@ -65,10 +65,52 @@ pub fn allowed(ring: Ring, evidence: Evidence) -> List<Explanation> {
   })
 }
 
-// The allowed explanations that have no sensor to spare. Each of the others contains one of these.
+// Every sensor of `part` is in `whole` too.
+pub spec fn is_part_of(part: Explanation, whole: Explanation) -> Bool {
+  match part {
+    :nobody => true
+    :one(only) => whole.includes(only)
+    :two(first, second) => whole.includes(first) and whole.includes(second)
+  }
+}
+
+spec fn has_none_to_spare(explanation: Explanation, ring: Ring, evidence: Evidence) -> Bool {
+  every other: Explanation {
+    if is_allowed(other, ring, evidence) and is_part_of(other, explanation) { other == explanation }
+  }
+}
+
+// The allowed explanations that have no sensor to spare.
 pub fn smallest(ring: Ring, evidence: Evidence) -> List<Explanation> {
+  claim every explanation: Explanation {
+    result.has(explanation)
+      == (is_allowed(explanation, ring, evidence)
+        and has_none_to_spare(explanation, ring, evidence))
+  }
+
+  // No possibility is hidden from someone who reads only these.
+  claim every explanation: Explanation {
+    if is_allowed(explanation, ring, evidence) {
+      any listed in result { is_part_of(listed, explanation) }
+    }
+  }
+
   fitting = allowed(ring, evidence)
   singles = fitting.filter(explanation => explanation is :one(_))
+  prove every only: Sensor {
+    singles.has(:one(only)) == is_allowed(:one(only), ring, evidence)
+  }
+
+  prove fitting.has(:nobody) == is_allowed(:nobody, ring, evidence)
+  prove every explanation in fitting {
+    has_none_to_spare(explanation, ring, evidence) == match explanation {
+      :nobody => true
+      :one(_) => not is_allowed(:nobody, ring, evidence)
+      :two(first, second) =>
+        not is_allowed(:one(first), ring, evidence) and not is_allowed(:one(second), ring, evidence)
+    }
+  }
+
   fitting.filter(explanation => match explanation {
     :nobody => true
     :one(_) => not fitting.has(:nobody)

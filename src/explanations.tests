@@ -1,4 +1,6 @@
-import ./samples { heard, ring_of }
+import random
+import ./model
+import ./samples { heard, random_evidence, ring_of }
 
 test "with no disagreement, every set of up to two sensors fits" {
   expect allowed(ring_of(8), heard()).size == 1 + 8 + 28
@@ -20,4 +22,23 @@ test "a sensor that agrees with its neighbors may still be lying" {
 
 test "nothing explains three separate disputes" {
   expect allowed(ring_of(8), heard([(0, 1), (2, 3), (4, 5)])).is_empty()
+}
+
+fn Explanation.members(self) -> List<Sensor> {
+  match self {
+    :nobody => []
+    :one(only) => [only]
+    :two(first, second) => [first, second]
+  }
+}
+
+// The claims say which are listed. This also sees that none is listed twice.
+test "the explanations of any evidence are the plain model's" (seed: Int) {
+  var rng = random.new(seed)
+  ring = ring_of(rng.between(3, 9))
+  evidence = random_evidence(ring, edit rng)
+  expect allowed(ring, evidence).map(explanation => explanation.members()).sorted()
+    == model.fitting(ring.size, evidence.verdicts).sorted()
+  expect smallest(ring, evidence).map(explanation => explanation.members()).sorted()
+    == model.smallest(ring.size, evidence.verdicts).sorted()
 }

@@ -1,4 +1,5 @@
 // Helpers that build evidence for tests.
+import random
 import ./diagnosis { Diagnosis }
 import ./evidence { Evidence, Outcome, Verdict }
 import ./ring { Celsius, Ring, Sensor }
@@ -38,6 +39,25 @@ pub fn honest(readings: [Celsius], silent: [Sensor] = []) -> Evidence {
 
       evidence.add_verdict(Verdict { round: 1, judge, subject, outcome })
     }
+  }
+
+  evidence
+}
+
+// Any readings and verdicts at all, whether or not a run could lead to them. Disputes are few, so
+// that there's often something to explain them.
+pub fn random_evidence(ring: Ring, edit rng: random.Rng) -> Evidence {
+  var evidence = Evidence(1)
+  for sensor in ring.sensors() {
+    if rng.chance(0.8) {
+      evidence.add_reading(sensor, Celsius.units(rng.between(-999_99, 999_99)))
+    }
+  }
+
+  agreements = List.filled(rng.below(4 * ring.size), Outcome.agrees)
+  for outcome in agreements + List.filled(rng.below(7), Outcome.disagrees) {
+    pair = rng.sample(ring.sensors(), 2)
+    evidence.add_verdict(Verdict { round: 1, judge: pair[0], subject: pair[1], outcome })
   }
 
   evidence
