@@ -24,6 +24,12 @@ pub fn Evidence.new(round: RoundNumber) -> Evidence {
   Evidence { round, readings: Map(), verdicts: Set() }
 }
 
+// It has every verdict that `other` has, and a reading for the same sensors at least.
+pub spec fn Evidence.covers(self, other: Evidence) -> Bool {
+  (every sensor, _ in other.readings { @readings.has(sensor) })
+    and every verdict in other.verdicts { @verdicts.has(verdict) }
+}
+
 // A sensor has one reading in a round, so a second is ignored.
 pub fn Evidence.add_reading(edit self, sensor: Sensor, reading: Celsius) {
   if not @readings.has(sensor) { @readings[sensor] = reading }

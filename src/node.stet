@@ -11,6 +11,21 @@ pub spec fn is_real(measurement: Measurement, sensor: Sensor, world: World) -> B
   measurement.round != world.round or world.readings.get(sensor) == measurement.reading
 }
 
+// Once both readings are known, so is the true verdict of `sensor` on `neighbor`.
+pub spec fn has_judged(ring: Ring, sensor: Sensor, neighbor: Sensor, evidence: Evidence) -> Bool {
+  if evidence.readings.get(sensor) is some(own)
+      and evidence.readings.get(neighbor) is some(theirs) {
+    any verdict in evidence.verdicts {
+      verdict.judge == sensor
+        and verdict.subject == neighbor
+        and (verdict.outcome == :agrees)
+          == ((own.units - theirs.units).abs() <= ring.tolerance.units)
+    }
+  } else {
+    true
+  }
+}
+
 pub type Node {
   pub readonly ring: Ring,
   pub readonly sensor: Sensor,
@@ -21,12 +36,20 @@ pub type Node {
   pub readonly saved: Measurement?,
   pub readonly evidence: Evidence,
 }
-  claim every neighbor in @neighbors { @ring.are_neighbors(@sensor, neighbor) }
+  claim every other: Sensor { @neighbors.has(other) == @ring.are_neighbors(@sensor, other) }
+
+  // No verdict is ever overdue.
+  claim every neighbor in @neighbors { has_judged(@ring, @sensor, neighbor, @evidence) }
+
+  // It has its own reading until it joins a later round.
+  claim if @saved is some(last) and last.round >= @evidence.round {
+    last.round == @evidence.round and @evidence.readings.has(@sensor)
+  }
 
 // Starts a node, with what it had saved if this is a restart. It doesn't measure again, since the
 // salt may have changed since its neighbors measured.
 pub fn Node.new(ring: Ring, sensor: Sensor, saved: Measurement? = none) -> Node {
-  claim result.saved == saved
+  claim result.ring == ring and result.sensor == sensor and result.saved == saved
   claim if saved is some(last) {
     result.evidence.round == last.round and result.evidence.readings.get(sensor) == last.reading
   }
@@ -53,9 +76,11 @@ pub fn Node.measure(edit self, measurement: Measurement) {
   claim if old @saved is some(last) and measurement.round <= last.round {
     identical(self, old self)
   } else {
-    @saved == measurement
+    @saved == measurement and @evidence.round == max(old @evidence.round, measurement.round)
   }
 
+  claim @ring == old @ring and @sensor == old @sensor
+  claim if @evidence.round == old @evidence.round { @evidence.covers(old @evidence) }
   claim every world: World {
     if world.ring == @ring
         and is_truthful(old @evidence, world)
@@ -65,15 +90,27 @@ pub fn Node.measure(edit self, measurement: Measurement) {
   }
 
   if @saved is some(last) and measurement.round <= last.round { return }
-  @saved = measurement
   @receive(own_evidence(@sensor, measurement))
+  @saved = measurement
 }
 
 // A node that missed a round's measuring still joins it here. It has no reading to judge by, but it
 // passes on the others' reports.
 pub fn Node.receive(edit self, message: Evidence) {
   claim @evidence.round == max(old @evidence.round, message.round)
-  claim @saved == old @saved
+  claim identical(self, Node { ..old self, evidence: @evidence })
+
+  // It keeps all that it knew of the round, and all that the message brings.
+  claim if @evidence.round == old @evidence.round { @evidence.covers(old @evidence) }
+  claim if @evidence.round == message.round { @evidence.covers(message) }
+
+  // It adds no verdicts but its own.
+  claim every verdict in @evidence.verdicts {
+    verdict.judge == @sensor
+      or (old @evidence).verdicts.has(verdict)
+      or message.verdicts.has(verdict)
+  }
+
   claim every world: World {
     if world.ring == @ring and is_truthful(old @evidence, world) and is_truthful(message, world) {
       is_truthful(@evidence, world)
