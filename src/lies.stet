@@ -11,19 +11,44 @@ fn Lie.is_about(self, judge: Sensor, subject: Sensor) -> Bool {
   @judge == judge and (@subject else subject) == subject
 }
 
+pub spec fn is_bent(verdict: Verdict, node: Node, lies: [Lie]) -> Bool {
+  verdict.judge == node.sensor and any lie in lies {
+    lie.judge == verdict.judge and (lie.subject is none or lie.subject == verdict.subject)
+  }
+}
+
 // The message that a node sends in place of its evidence. If several lies are about one test, each
 // message picks one, so that different neighbors may be told different things.
 pub fn distort(node: Node, lies: [Lie], edit rng: random.Rng) -> Evidence {
+  // It keeps the round and the readings.
+  claim result.round == node.evidence.round
+  claim every sensor: Sensor {
+    result.readings.get(sensor) == node.evidence.readings.get(sensor)
+  }
+
+  // It adds or drops a verdict only if that's its own, and one that it was told to lie about.
+  claim every verdict: Verdict {
+    if not is_bent(verdict, node, lies) {
+      result.verdicts.has(verdict) == node.evidence.verdicts.has(verdict)
+    }
+  }
+
   round = node.evidence.round
   var message = Evidence(round)
   for sensor, reading in node.evidence.readings { message.add_reading(sensor, reading) }
   for verdict in node.evidence.verdicts {
+    invariant every kept in message.verdicts { node.evidence.verdicts.has(kept) }
+
     is_replaced =
       verdict.judge == node.sensor and lies.any(lie => lie.is_about(node.sensor, verdict.subject))
     if not is_replaced { message.add_verdict(verdict) }
   }
 
   for subject in node.neighbors {
+    invariant every sent in message.verdicts {
+      node.evidence.verdicts.has(sent) or is_bent(sent, node, lies)
+    }
+
     if rng.choice(lies.filter(lie => lie.is_about(node.sensor, subject))) is some(lie) {
       message.add_verdict(Verdict { round, judge: node.sensor, subject, outcome: lie.outcome })
     }
