@@ -3,6 +3,7 @@ import random
 import ./evidence { Evidence, Outcome, Verdict }
 import ./node { Node }
 import ./ring { Sensor }
+import ./safety { World, is_truthful }
 
 // `judge` reports this outcome for `subject`, or with no subject, for all of its neighbors.
 pub data Lie { judge: Sensor, subject: Sensor? = none, outcome: Outcome }
@@ -30,6 +31,13 @@ pub fn distort(node: Node, lies: [Lie], edit rng: random.Rng) -> Evidence {
   claim every verdict: Verdict {
     if not is_bent(verdict, node, lies) {
       result.verdicts.has(verdict) == node.evidence.verdicts.has(verdict)
+    }
+  }
+
+  // So it stays within what the safety proof allows a faulty instrument.
+  claim every world: World {
+    if world.faulty.has(node.sensor) and is_truthful(node.evidence, world) {
+      is_truthful(result, world)
     }
   }
 

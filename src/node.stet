@@ -46,6 +46,12 @@ pub type Node {
     last.round == @evidence.round and @evidence.readings.has(@sensor)
   }
 
+// All that it knows is truthful, and so is all that it would know after a restart.
+pub spec fn Node.holds_truth(self, world: World) -> Bool {
+  is_truthful(@evidence, world)
+    and (@saved is none or (@saved is some(last) and is_real(last, @sensor, world)))
+}
+
 // Starts a node, with what it had saved if this is a restart. It doesn't measure again, since the
 // salt may have changed since its neighbors measured.
 pub fn Node.new(ring: Ring, sensor: Sensor, saved: Measurement? = none) -> Node {

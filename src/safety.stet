@@ -1,9 +1,9 @@
 // Ties a node's diagnosis to what's really in the tank. None of this runs.
 //
 // The claims in node.stet say that a node starts with truthful evidence, and keeps it so as long as
-// the messages that it gets are truthful too. So every message is, whichever are lost, late or
-// repeated. The proof here says that truthful evidence can't lead to a harmful diagnosis.
-import ./diagnosis { diagnose }
+// the messages that it gets are truthful too. The proof here says that truthful evidence can't lead
+// to a harmful diagnosis. The claims in simulation.stet join the two for a whole run.
+import ./diagnosis { Diagnosis, diagnose }
 import ./evidence { Evidence, RoundNumber }
 import ./explanations { Explanation, is_allowed }
 import ./ring { Celsius, Ring, Sensor }
@@ -43,31 +43,30 @@ pub spec fn is_truthful(evidence: Evidence, world: World) -> Bool {
     }
 }
 
+// There's no false alarm, and a sound sensor is never called faulty. A cleared sensor is sound, or
+// reads within the tolerance of a sound neighbor.
+pub spec fn is_harmless(diagnosis: Diagnosis, world: World) -> Bool {
+  diagnosis is :explained(standings) and every sensor, standing in standings {
+    match standing {
+      :faulty => world.faulty.has(sensor)
+      :cleared => not world.faulty.has(sensor) or is_close_to_a_sound_neighbor(sensor, world)
+      :undecided => true
+    }
+  }
+}
+
+spec fn is_close_to_a_sound_neighbor(sensor: Sensor, world: World) -> Bool {
+  any other: Sensor {
+    world.ring.are_neighbors(other, sensor)
+      and not world.faulty.has(other)
+      and are_close(other, sensor, world)
+  }
+}
+
 pub proof fn a_diagnosis_does_no_harm(evidence: Evidence, world: World) {
   require is_within_design(world), evidence.round == world.round, is_truthful(evidence, world)
 
-  // There's no false alarm.
-  claim diagnose(world.ring, evidence) is :explained(_)
-
-  // A sound sensor is never called faulty.
-  claim if diagnose(world.ring, evidence) is :explained(standings) {
-    every sensor, standing in standings {
-      if standing == :faulty { world.faulty.has(sensor) }
-    }
-  }
-
-  // A cleared sensor is sound, or reads within the tolerance of a sound neighbor.
-  claim if diagnose(world.ring, evidence) is :explained(standings) {
-    every sensor, standing in standings {
-      if standing == :cleared and world.faulty.has(sensor) {
-        any other: Sensor {
-          world.ring.are_neighbors(other, sensor)
-            and not world.faulty.has(other)
-            and are_close(other, sensor, world)
-        }
-      }
-    }
-  }
+  claim is_harmless(diagnose(world.ring, evidence), world)
 
   // What really happened is always one of the explanations.
   prove is_allowed(as_explanation(world.faulty), world.ring, evidence)

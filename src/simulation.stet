@@ -1,10 +1,12 @@
 // Drives a ring of nodes over the simulated network, a tick at a time.
 import random
+import ./diagnosis { diagnose }
 import ./evidence { RoundNumber }
 import ./lies { Lie, distort }
 import ./network { Conditions, Network, Ticks }
 import ./node { Measurement, Node }
 import ./ring { Celsius, Ring, Sensor }
+import ./safety { World, a_diagnosis_does_no_harm, is_harmless, is_truthful, is_within_design }
 
 // Ticks count from 1 through the whole run. With no `last`, the node never comes back.
 pub data Outage { sensor: Sensor, first: Int = 1, last: Int? = none }
@@ -19,6 +21,11 @@ pub data Plan {
   seed: Int = 1,
 }
 
+// The world has this plan's ring, and counts every liar as faulty.
+pub spec fn Plan.allows(self, world: World) -> Bool {
+  world.ring == @ring and every lie in @lies { world.faulty.has(lie.judge) }
+}
+
 fn Plan.is_down(self, sensor: Sensor, tick: Int) -> Bool {
   @outages.any(
     outage => outage.sensor == sensor and outage.first <= tick <= (outage.last else tick)
@@ -26,15 +33,33 @@ fn Plan.is_down(self, sensor: Sensor, tick: Int) -> Bool {
 }
 
 pub type Simulation {
-  plan: Plan,
+  pub readonly plan: Plan,
   network: Network,
   liars_rng: random.Rng,
   tick: Int,
   pub readonly round: RoundNumber,
   pub readonly nodes: List<Node>,
+
+  // What the instruments show in this round.
+  shown: ProofOnly<List<Celsius>> = proof_only([]),
+}
+  claim @nodes.size == @plan.ring.size
+  claim every at, node in @nodes { node.sensor == at and node.ring == @plan.ring }
+  claim every world: World {
+    if @could_be(world) {
+      @network.carries_truth(world) and every node in @nodes { node.holds_truth(world) }
+    }
+  }
+
+// The world is this round's, or that of any round to come.
+spec fn Simulation.could_be(self, world: World) -> Bool {
+  @plan.allows(world)
+    and (world.round > @round or (world.round == @round and world.readings == @shown))
 }
 
 pub fn Simulation.new(plan: Plan) -> Simulation {
+  claim result.plan == plan and result.round == 0
+
   Simulation {
     plan,
     network: Network(plan.conditions, random.stream(plan.seed, 0)),
@@ -49,12 +74,57 @@ pub fn Simulation.new(plan: Plan) -> Simulation {
 pub fn Simulation.run_round(edit self, readings: [Celsius]) {
   require readings.size == @nodes.size
 
+  claim @round == old @round + 1 and @plan == old @plan
+
+  // However many instruments are faulty, each reading that a node has for this round is the one
+  // that was given for that sensor.
+  claim every node in @nodes {
+    if node.evidence.round == @round {
+      every sensor, reading in node.evidence.readings { readings.get(sensor) == reading }
+    }
+  }
+
+  // With at most two faulty, no node's diagnosis of this round does harm.
+  claim every world: World {
+    if @plan.allows(world)
+        and world.round == @round
+        and world.readings == readings
+        and is_within_design(world) {
+      every node in @nodes {
+        if node.evidence.round == @round { is_harmless(diagnose(node.ring, node.evidence), world) }
+      }
+    }
+  }
+
   @round += 1
+  @shown = proof_only(readings)
   for step in 0..@plan.ticks_per_round {
     @tick += 1
     @cut_power()
     if step == 0 { @measure(readings) }
     @gossip()
+  }
+
+  spec with_liars = World {
+    ring: @plan.ring,
+    round: @round,
+    readings,
+    faulty: @plan.lies.map(lie => lie.judge),
+  }
+
+  prove @could_be(with_liars)
+  prove every world: World {
+    if @could_be(world) and world.round == @round and is_within_design(world) {
+      every node in @nodes {
+        if node.evidence.round == @round { is_harmless(diagnose(node.ring, node.evidence), world) }
+      }
+    }
+  } by {
+    prove every node in @nodes {
+      if node.evidence.round == @round { is_harmless(diagnose(node.ring, node.evidence), world) }
+    } by {
+      a_diagnosis_does_no_harm(node.evidence, world)
+    }
   }
 }
 
@@ -68,6 +138,8 @@ fn Simulation.cut_power(edit self) {
 }
 
 fn Simulation.measure(edit self, readings: [Celsius]) {
+  proved require readings == @shown
+
   for edit node in @nodes {
     if @plan.is_down(node.sensor, @tick) { continue }
     node.measure(Measurement { round: @round, reading: readings[node.sensor] })
