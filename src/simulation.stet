@@ -45,6 +45,7 @@ pub type Simulation {
 }
   claim @nodes.size == @plan.ring.size
   claim every at, node in @nodes { node.sensor == at and node.ring == @plan.ring }
+  claim every node in @nodes { (node.saved?.round else 0) <= @round }
   claim every world: World {
     if @could_be(world) {
       @network.carries_truth(world) and every node in @nodes { node.holds_truth(world) }
@@ -76,6 +77,16 @@ pub fn Simulation.run_round(edit self, readings: [Celsius]) {
 
   claim @round == old @round + 1 and @plan == old @plan
 
+  // A node measures if it's up at the round's first tick, and no restart loses or changes that.
+  claim every sensor, node in @nodes {
+    node.saved
+      == if @plan.is_down(sensor, old @tick + 1) {
+        (old @nodes)[sensor].saved
+      } else {
+        Measurement { round: @round, reading: readings[sensor] }
+      }
+  }
+
   // However many instruments are faulty, each reading that a node has for this round is the one
   // that was given for that sensor.
   claim every node in @nodes {
@@ -99,6 +110,16 @@ pub fn Simulation.run_round(edit self, readings: [Celsius]) {
   @round += 1
   @shown = proof_only(readings)
   for step in 0..@plan.ticks_per_round {
+    invariant @tick == old @tick + step
+    invariant every sensor, node in @nodes {
+      node.saved
+        == if step == 0 or @plan.is_down(sensor, old @tick + 1) {
+          (old @nodes)[sensor].saved
+        } else {
+          Measurement { round: @round, reading: readings[sensor] }
+        }
+    }
+
     @tick += 1
     @cut_power()
     if step == 0 { @measure(readings) }
@@ -132,13 +153,25 @@ pub fn Simulation.is_down(self, sensor: Sensor) -> Bool { @plan.is_down(sensor, 
 
 // A node that's down waits as it will restart, with only what it had saved.
 fn Simulation.cut_power(edit self) {
+  claim every sensor, node in @nodes { node.saved == (old @nodes)[sensor].saved }
+
   for edit node in @nodes {
     if @plan.is_down(node.sensor, @tick) { node = Node(node.ring, node.sensor, node.saved) }
   }
 }
 
 fn Simulation.measure(edit self, readings: [Celsius]) {
-  proved require readings == @shown
+  proved require readings == @shown, readings.size == @nodes.size
+  proved require every node in @nodes { (node.saved?.round else 0) < @round }
+
+  claim every sensor, node in @nodes {
+    node.saved
+      == if @plan.is_down(sensor, @tick) {
+        (old @nodes)[sensor].saved
+      } else {
+        Measurement { round: @round, reading: readings[sensor] }
+      }
+  }
 
   for edit node in @nodes {
     if @plan.is_down(node.sensor, @tick) { continue }
@@ -147,6 +180,8 @@ fn Simulation.measure(edit self, readings: [Celsius]) {
 }
 
 fn Simulation.gossip(edit self) {
+  claim every sensor, node in @nodes { node.saved == (old @nodes)[sensor].saved }
+
   for node in @nodes {
     if @is_down(node.sensor) { continue }
     truth = Frozen.of(node.evidence)
