@@ -72,7 +72,7 @@ pub proof fn a_diagnosis_does_no_harm(evidence: Evidence, world: World) {
   prove is_allowed(as_explanation(world.faulty), world.ring, evidence)
 }
 
-spec fn as_explanation(faulty: [Sensor]) -> Explanation {
+pub spec fn as_explanation(faulty: [Sensor]) -> Explanation {
   claim if faulty.size <= 2 {
     every sensor: Sensor { result.includes(sensor) == faulty.has(sensor) }
   }
