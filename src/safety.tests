@@ -1,32 +1,10 @@
-// The proofs cover one node's steps. These tests try the same rules on whole simulated rings, with
-// liars, restarts and a bad network all at once.
+// These tests try the proved rules on whole simulated rings, with liars, restarts and a bad network
+// all at once. They share no spec function with the proofs.
 import random
-import ./lies { Lie }
 import ./network { Conditions }
+import ./runs { random_lies, random_outages }
 import ./samples { letters, ring_of }
-import ./simulation { Outage, Plan, Simulation }
-
-fn random_lies(ring: Ring, liars: [Sensor], edit rng: random.Rng) -> List<Lie> {
-  var lies = List<Lie>()
-  for judge in liars {
-    for subject in ring.neighbors(judge) {
-      if rng.chance(0.3) { lies.push(Lie { judge, subject, outcome: :disagrees }) }
-      if rng.chance(0.4) { lies.push(Lie { judge, subject, outcome: :agrees }) }
-    }
-  }
-
-  lies
-}
-
-fn random_outages(ring: Ring, ticks: Int, edit rng: random.Rng) -> List<Outage> {
-  var outages = List<Outage>()
-  for _ in 0..rng.below(6) {
-    first = rng.between(1, ticks)
-    outages.push(Outage { sensor: rng.below(ring.size), first, last: first + rng.below(8) })
-  }
-
-  outages
-}
+import ./simulation { Plan, Simulation }
 
 // Sound sensors read up to 3 degrees above `level`, and faulty ones up to 6 either side of it.
 fn random_readings(

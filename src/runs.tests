@@ -1,0 +1,57 @@
+// Helpers that draw whole runs for tests.
+import random
+import ./lies { Lie }
+import ./network { Conditions }
+import ./ring { Celsius, Ring, Sensor }
+import ./simulation { Outage, Plan }
+
+pub fn random_lies(ring: Ring, liars: [Sensor], edit rng: random.Rng) -> List<Lie> {
+  var lies = List<Lie>()
+  for judge in liars {
+    for subject in ring.neighbors(judge) {
+      if rng.chance(0.3) { lies.push(Lie { judge, subject, outcome: :disagrees }) }
+      if rng.chance(0.4) { lies.push(Lie { judge, subject, outcome: :agrees }) }
+    }
+  }
+
+  lies
+}
+
+pub fn random_outages(ring: Ring, ticks: Int, edit rng: random.Rng) -> List<Outage> {
+  var outages = List<Outage>()
+  for _ in 0..rng.below(6) {
+    first = rng.between(1, ticks)
+    outages.push(Outage { sensor: rng.below(ring.size), first, last: first + rng.below(8) })
+  }
+
+  outages
+}
+
+pub data Run { plan: Plan, rounds: List<List<Celsius>> }
+
+// Three rounds in which anything may go wrong, with any number of faulty instruments.
+pub fn random_run(edit rng: random.Rng) -> Run {
+  ring = Ring { size: rng.between(3, 12), tolerance: Celsius.units(rng.below(4) * 75) }
+  ticks = rng.between(1, 6)
+  plan = Plan {
+    ring,
+    ticks_per_round: ticks,
+    conditions: Conditions { loss: rng.below(70), max_delay: rng.between(1, 5) },
+    outages: random_outages(ring, 3 * ticks, edit rng),
+    lies: random_lies(ring, rng.sample(ring.sensors(), rng.below(4)), edit rng),
+    seed: rng.below(1000),
+  }
+
+  // No reading comes up in two rounds, so that one from an earlier round would show.
+  var rounds = List<List<Celsius>>()
+  for level in [565_00, 290_00, 0] {
+    var readings = List.filled(ring.size, Celsius.units(level))
+    for sensor in rng.sample(ring.sensors(), rng.below(ring.size / 2 + 2)) {
+      readings[sensor] = Celsius.units(level + rng.between(-6, 6) * 75)
+    }
+
+    rounds.push(readings)
+  }
+
+  Run { plan, rounds }
+}
