@@ -1,5 +1,10 @@
 // These tests run the real main on a simulated machine.
+import random
 import server/scenarios { CommandResult, run_command }
+import ./lies { Lie }
+import ./model
+import ./printed { read_rounds }
+import ./runs { Run, random_run }
 
 fn with_tool(scene: fn()) { scenarios.run(main, autostart: false, scene) }
 
@@ -118,6 +123,67 @@ test "a seed repeats its run, and another gives another" with scenarios {
     lossy = "-t 3 --loss 60 --delay 2 --ticks 4 565,565,400,565,565,565"
     expect run_command("{lossy} --seed 7") == run_command("{lossy} --seed 7")
     expect run_command("{lossy} --seed 7") != run_command("{lossy} --seed 8")
+  })
+}
+
+fn command_line(run: Run) -> Text {
+  plan = run.plan
+  var line = "-t {plan.ring.tolerance} --ticks {plan.ticks_per_round} --seed {plan.seed}"
+  line.add(" --loss {plan.conditions.loss} --delay {plan.conditions.max_delay}")
+  for outage in plan.outages {
+    line.add(" --down {outage.sensor + 1}:{outage.first}-")
+    if outage.last is some(last) { line.add("{last}") }
+  }
+
+  for lie in plan.lies {
+    line.add(if lie.outcome == :agrees { " --vouch" } else { " --accuse" })
+    line.add(" {lie.judge + 1}")
+    if lie.subject is some(subject) { line.add(":{subject + 1}") }
+  }
+
+  for readings in run.rounds {
+    line.add(" {readings.map(reading => reading.text()).join(",")}")
+  }
+
+  line
+}
+
+fn contradict(a: Lie, b: Lie) -> Bool {
+  a.judge == b.judge
+    and a.outcome != b.outcome
+    and (a.subject is none or b.subject is none or a.subject == b.subject)
+}
+
+test "on a perfect network, the command prints what a plain model of the ring says" (seed: Int)
+    with scenarios {
+  var rng = random.new(seed), run = random_run(edit rng)
+  run.plan.conditions = Conditions {}
+
+  // The model can't follow a two-faced liar's choices. The next test has those.
+  lies = run.plan.lies
+  run.plan.lies = lies.filter(lie => not lies.any(other => contradict(lie, other)))
+
+  with_tool(() => {
+    ended = run_command(command_line(run))
+    expect ended.exit_code == 0 and ended.stderr == ""
+    expect read_rounds(ended.stdout, run.plan.ring.size) == model.play(run.plan, run.rounds)
+  })
+}
+
+test "on a bad network, the command plays the run that its options describe" (seed: Int)
+    with scenarios {
+  var rng = random.new(seed), run = random_run(edit rng)
+
+  // Which lie a seed picks depends on their order, and the command puts accusations first.
+  run.plan.lies.sort_by(lie => lie.outcome == :agrees)
+  var simulation = Simulation(run.plan), expected = ""
+  for readings in run.rounds {
+    simulation.run_round(readings)
+    expected.add(report.describe_round(simulation))
+  }
+
+  with_tool(() => {
+    expect run_command(command_line(run)) == CommandResult { stdout: expected }
   })
 }
 

@@ -1,5 +1,6 @@
 // Helpers that draw whole runs for tests.
 import random
+import ./evidence { Outcome }
 import ./lies { Lie }
 import ./network { Conditions }
 import ./ring { Celsius, Ring, Sensor }
@@ -33,13 +34,22 @@ pub data Run { plan: Plan, rounds: List<List<Celsius>> }
 pub fn random_run(edit rng: random.Rng) -> Run {
   ring = Ring { size: rng.between(3, 12), tolerance: Celsius.units(rng.below(4) * 75) }
   ticks = rng.between(1, 6)
-  plan = Plan {
+  var plan = Plan {
     ring,
     ticks_per_round: ticks,
     conditions: Conditions { loss: rng.below(70), max_delay: rng.between(1, 5) },
     outages: random_outages(ring, 3 * ticks, edit rng),
     lies: random_lies(ring, rng.sample(ring.sensors(), rng.below(4)), edit rng),
     seed: rng.below(1000),
+  }
+
+  if rng.chance(0.3) {
+    plan.outages.push(Outage { sensor: rng.below(ring.size), first: rng.between(1, 3 * ticks) })
+  }
+
+  if rng.chance(0.3) {
+    outcome = Outcome.all[rng.below(2)]
+    plan.lies.push(Lie { judge: rng.below(ring.size), outcome })
   }
 
   // No reading comes up in two rounds, so that one from an earlier round would show.
