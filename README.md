@@ -46,8 +46,9 @@ A healthy round, and then a cold patch that no two faults explain, on a slow net
 | `--seed N` | Picks the random events. The same command always prints the same |
 
 It exits with 0 whatever the diagnosis, with 2 for a wrong argument, and with 3 if output was lost.
-News travels two sensors a tick at best, so a ring of over 160, or a bad network, needs more
-`--ticks`. A round with 100 sensors takes under a second, and one with 300 about ten.
+Neighbors take a tick to swap readings, and their verdicts then travel two sensors a tick at best.
+So a ring of over 157, or a bad network, needs more `--ticks`.
+A round with 100 sensors takes under a second, and one with 300 about ten.
 
 ## The code
 Each node's rules are in src/node.stet, which uses `ring`, `evidence`, `explanations` and

@@ -29,6 +29,17 @@ test "gossip brings every verdict to every node, though half of it is lost" {
   expect run(plan, [readings]).nodes.all(node => node.evidence == honest(readings))
 }
 
+// One tick to swap readings, and then the verdicts go halfway round at two sensors a tick.
+test "on a perfect network, every report gets through in just the ticks that README.md gives" {
+  size = each(5..=20)
+  readings = readings_with(size, [0])
+  enough = 1 + (size / 2).ceil_div(2)
+  for ticks in [enough - 1, enough] {
+    nodes = run(Plan { ..plan_for(size), ticks_per_round: ticks }, [readings]).nodes
+    expect nodes.all(node => node.evidence == honest(readings)) == (ticks == enough)
+  }
+}
+
 test "every node finds any one or two sensors that are plainly off" {
   for size in 5..=9 {
     for second in 0..size {

@@ -10,6 +10,11 @@ test "$(grep Round out)" = 'Round 1, nodes 1-100: explained by faults in 10 and 
 test "$(awk '$3 == "faulty" { print $1 }' out | paste -sd, -)" = 10,70
 test "$(grep -c cleared out)" = 98
 
+# The largest ring that every report crosses in a round of the default length.
+readings=$(seq 157 | awk '{ print ($1 == 1) ? 400 : 565 }' | paste -sd, -)
+"$PROGRAM" --tolerance 3 "$readings" > out
+test "$(grep Round out)" = 'Round 1, nodes 1-157: explained by a fault in 1'
+
 code=0
 "$PROGRAM" --tolerance 3 565,565 2> err || code=$?
 test "$code" = 2
