@@ -19,3 +19,11 @@ code=0
 "$PROGRAM" --tolerance 3 565,565 2> err || code=$?
 test "$code" = 2
 grep -q 'at least 3 sensors' err
+
+# A diagnosis that couldn't be written mustn't pass for one that was.
+if [ -w /dev/full ]; then
+  code=0
+  "$PROGRAM" --tolerance 3 565,565,565 > /dev/full 2> err || code=$?
+  test "$code" = 3
+  grep -q 'the output is incomplete' err
+fi
