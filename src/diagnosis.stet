@@ -64,6 +64,14 @@ fn judges(sensor: Sensor, outcome: Outcome, evidence: Evidence) -> List<Sensor> 
 
 // Those who accuse the sensor, and those whom it accuses. One may be listed twice.
 pub fn opponents(sensor: Sensor, evidence: Evidence) -> List<Sensor> {
+  claim every other: Sensor {
+    result.has(other) == any verdict in evidence.verdicts {
+      verdict.outcome == :disagrees
+        and ((verdict.judge == sensor and verdict.subject == other)
+          or (verdict.judge == other and verdict.subject == sensor))
+    }
+  }
+
   accused = evidence.verdicts.keys()
     .filter(verdict => verdict.judge == sensor and verdict.outcome == :disagrees)
     .map(verdict => verdict.subject)

@@ -9,6 +9,9 @@ import ./simulation { Simulation }
 
 // What each node concludes at the end of the latest round. Nodes that say the same share a table.
 pub fn describe_round(simulation: Simulation) -> Text {
+  // Only this round's evidence is diagnosed under this round's heading.
+  claim before diagnose(_, evidence) { evidence.round == simulation.round }
+
   var groups = Map<Text, List<Sensor>>()
   for node in simulation.nodes {
     groups.get_or_insert(describe_node(node, simulation), []).push(node.sensor)
