@@ -80,6 +80,17 @@ test "a restart wipes what the node had heard" {
   expect run(plan, [readings_with(8, [])]).conclusions()[2] == "????????"
 }
 
+// Node 0 measures, and loses power just as the others get theirs.
+test "a node that's down sends nothing" {
+  outages: List<Outage> = [
+    Outage { sensor: 0, first: 2 },
+    Outage { sensor: 1, last: 1 },
+    Outage { sensor: 2, last: 1 },
+  ]
+  simulation = run(Plan { ..plan_for(3), outages }, [readings_with(3, [])])
+  expect simulation.nodes.map(node => node.evidence.round) == [1, 0, 0]
+}
+
 test "a node that missed the measuring catches up, and its old reading isn't used" {
   plan = Plan { ..plan_for(8), outages: [Outage { sensor: 2, first: 35, last: 45 }] }
   simulation = run(plan, [readings_with(8, [2]), readings_with(8, [5])])
