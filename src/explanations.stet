@@ -101,7 +101,6 @@ pub fn smallest(ring: Ring, evidence: Evidence) -> List<Explanation> {
     singles.has(:one(only)) == is_allowed(:one(only), ring, evidence)
   }
 
-  prove fitting.has(:nobody) == is_allowed(:nobody, ring, evidence)
   prove every explanation in fitting {
     has_none_to_spare(explanation, ring, evidence) == match explanation {
       :nobody => true

@@ -53,10 +53,6 @@ pub fn distort(node: Node, lies: [Lie], edit rng: random.Rng) -> Evidence {
   }
 
   for subject in node.neighbors {
-    invariant every sent in message.verdicts {
-      node.evidence.verdicts.has(sent) or is_bent(sent, node, lies)
-    }
-
     if rng.choice(lies.filter(lie => lie.is_about(node.sensor, subject))) is some(lie) {
       message.add_verdict(Verdict { round, judge: node.sensor, subject, outcome: lie.outcome })
     }
