@@ -35,8 +35,10 @@ SPEC.md is a short brief. These are the places where it's silent and the answer 
 
 ## Other rules
 - A difference of exactly the tolerance still agrees.
+- A sensor is plainly off if it reads outside the tolerance of all its sound neighbors. It's found
+  even if the other faulty one reads well, but a sensor which that one accuses may stay undecided.
 - If a sensor gives both outcomes for one test, both count: it's in dispute, and it's a witness.
 - A liar bends only what it sends. Its own node still knows its true verdicts, so that node's table
   may differ from the others'.
 - A node that's down at a round's first tick has no reading for that round, even if it comes back.
-- A message that reaches a node while it's down is lost.
+- A node that's down sends nothing, and a message that reaches it is lost.

@@ -47,31 +47,55 @@ A healthy round, and then a cold patch that no two faults explain, on a slow net
 
 It exits with 0 whatever the diagnosis, with 2 for a wrong argument, and with 3 if output was lost.
 Neighbors take a tick to swap readings, and their verdicts then travel two sensors a tick at best.
-So a ring of over 157, or a bad network, needs more `--ticks`.
-A round with 100 sensors takes under a second, and one with 300 about ten.
+So a ring of over 157, or a bad network, needs more `--ticks`. A round with 100 sensors takes under a
+second, and one with 300 about ten.
 
 ## The code
 Each node's rules are in src/node.stet, which uses `ring`, `evidence`, `explanations` and
 `diagnosis`. `network`, `lies` and `simulation` play the world around it, and `main`, `arguments`
-and `report` are the command.
+and `report` are the command. `safety` and `detection` hold proofs, and never run.
 
 ## What's proved, and what's tested
-Proved, for rings of any size and any set of reports:
+The proofs hold for rings of any size. They're about what a call returns, and don't rule out a crash.
+
+Proved of a diagnosis, for any set of reports:
 - A node considers exactly the explanations of at most two faults that cover every disagreement
   that it has heard of. It calls a sensor faulty exactly when there are some and all include it,
   and the result is unexplained exactly when there are none.
 - It clears a sensor exactly when NOTES.md's rule says so, and so never one whose reading is missing.
-- A node's verdicts are all from one round. Merging evidence ignores an earlier round's, and keeps
-  only a later round's.
-- A node that restarts with its saved measurement has that reading, and won't measure that round again.
-- Suppose that at most two instruments are faulty, sound neighbors read within the tolerance, and
-  nobody forges a reading or a sound sensor's verdict. Then whatever the faulty ones say, no sound
-  sensor is called faulty, nothing is unexplained, and a cleared sensor is sound or reads within the
-  tolerance of a sound neighbor. This is proved for each step of a node, and for its diagnosis
-  (src/safety.stet). That the simulation joins those steps up properly is only tested.
+- The explanations chosen for the headline are exactly those that fit and have no sensor to spare.
+  Every other that fits contains one of them. A sensor's disputes are exactly those in the reports.
+
+Proved of a node:
+- Its neighbors are exactly the sensors one or two steps away, around the join too.
+- Its verdicts are all from one round. It ignores an earlier round's, and starts afresh on a later
+  round's. Within a round, and until it restarts, it keeps every verdict that it hears, and a reading
+  for every sensor that it hears one for.
+- As soon as it has its own reading and a neighbor's, it has the right verdict on that neighbor.
+- If it restarts with its saved measurement, it has that reading, and won't measure that round again.
+
+Proved of a whole simulated run, at the end of each round, whatever is lost, late or restarted:
+- A liar bends only those of its own verdicts that it was told to. It passes on the round, the
+  readings and everyone else's verdicts as it has them.
+- A node that was up at the round's first tick has saved that round's reading. Any reading that a
+  node has for this round is the one that was given for that sensor.
+- Suppose that at most two instruments are faulty, liars included, and that sound neighbors read
+  within the tolerance. Then no node that has joined the round calls a sound sensor faulty or finds
+  it unexplained, and a sensor that it clears is sound or reads within the tolerance of a sound
+  neighbor. The report diagnoses no node that's still in another round.
+
+Proved on the same suppositions, in a ring of five or more, **once the reports have reached a node**
+(each sensor's reading, and its sound neighbors' verdicts on it):
+- It calls a faulty sensor faulty if that reads outside the tolerance of all its sound neighbors,
+  whatever the faulty ones say. If every faulty sensor is like that, it clears all the rest.
 
 Only tested:
-- Once reports get through, every node of a ring of five or more finds the one or two sensors that
-  are plainly off, and clears the rest.
-- Which sensors are neighbors, the simulated network, outages and lies.
-- The command line, and all that's printed, including the readings and the smallest explanations.
+- That the reports do get through, and how soon. A network that delivered nothing would meet every
+  claim above.
+- The rates of loss and delay, which ticks an outage covers, that a node that's down sends and hears
+  nothing, and that a liar does tell its lies.
+- The command line, the exit codes, and turning a diagnosis into text, which includes showing the
+  readings when nothing fits. On drawn runs, the output is read back and compared with a plain model
+  of the rules (src/model.tests). On a perfect network, that model plays the whole run by itself.
+
+Checked at run time: a round has one reading for each node, and no sensor judges itself.
