@@ -1,4 +1,5 @@
 import ./diagnosis { diagnose }
+import ./evidence { Outcome, Verdict }
 import ./samples { honest, letters, ring_of }
 
 fn plan_for(size: Size) -> Plan { Plan { ring: ring_of(size), ticks_per_round: 40 } }
@@ -58,6 +59,22 @@ test "late messages about last round's faults don't count in this one" (seed: In
   plan = Plan { ..plan_for(6), conditions: Conditions { max_delay: 10 }, seed }
   simulation = run(plan, [readings_with(6, [0, 1]), readings_with(6, [4])])
   expect simulation.conclusions().all(found => found == "....F.")
+}
+
+// Node 0 comes back after round 2's measuring, when the others are down, so all that it can hear is
+// what they sent in round 1.
+test "a message that's on its way at a round's end arrives in the next" {
+  outages: List<Outage> = [
+    Outage { sensor: 0, last: 41 },
+    Outage { sensor: 1, first: 41 },
+    Outage { sensor: 2, first: 41 },
+  ]
+  plan = Plan { ..plan_for(3), outages }
+  rounds: List<List<Celsius>> = [readings_with(3, [1]), readings_with(3, [])]
+  expect run(plan, rounds).nodes[0].evidence.round == 0
+
+  slow = Plan { ..plan, conditions: Conditions { max_delay: 20 } }
+  expect run(slow, rounds).nodes[0].evidence == honest(rounds[0], silent: [0])
 }
 
 test "when every message is lost, nothing is decided" {
@@ -136,6 +153,18 @@ test "a liar can't get a bad sensor cleared" {
 test "a two-faced sensor is caught" {
   lies: List<Lie> = [Lie { judge: 2, outcome: :agrees }, Lie { judge: 2, outcome: :disagrees }]
   expect verdict_despite(lies) == "..F....."
+}
+
+// In a round of one tick, each of the liar's four neighbors gets just one message from it.
+test "a two-faced sensor can tell its neighbors different things in one tick" {
+  lies = Outcome.all.map(outcome => Lie { judge: 0, subject: 1, outcome })
+  accusation = Verdict { round: 1, judge: 0, subject: 1, outcome: :disagrees }
+  times_heard = List.filled_by(20, seed => {
+    plan = Plan { ..plan_for(5), ticks_per_round: 1, lies, seed }
+    run(plan, [readings_with(5, [])]).nodes.count(node => node.evidence.verdicts.has(accusation))
+  })
+
+  expect times_heard.any(count => 0 < count < 4)
 }
 
 test "two liars can't get a dead sensor cleared" {
