@@ -12,27 +12,30 @@ fn Lie.is_about(self, judge: Sensor, subject: Sensor) -> Bool {
   @judge == judge and (@subject else subject) == subject
 }
 
-pub spec fn is_bent(verdict: Verdict, node: Node, lies: [Lie]) -> Bool {
+spec fn is_bent(verdict: Verdict, node: Node, lies: [Lie]) -> Bool {
   verdict.judge == node.sensor and any lie in lies {
     lie.judge == verdict.judge and (lie.subject is none or lie.subject == verdict.subject)
   }
 }
 
+// It has the node's round and readings. It adds or drops a verdict only if that's the node's own,
+// and one that it was told to lie about.
+pub spec fn is_message_from(message: Evidence, node: Node, lies: [Lie]) -> Bool {
+  message.round == node.evidence.round
+    and (every sensor: Sensor {
+      message.readings.get(sensor) == node.evidence.readings.get(sensor)
+    })
+    and every verdict: Verdict {
+      if not is_bent(verdict, node, lies) {
+        message.verdicts.has(verdict) == node.evidence.verdicts.has(verdict)
+      }
+    }
+}
+
 // The message that a node sends in place of its evidence. If several lies are about one test, each
 // message picks one, so that different neighbors may be told different things.
 pub fn distort(node: Node, lies: [Lie], edit rng: random.Rng) -> Evidence {
-  // It keeps the round and the readings.
-  claim result.round == node.evidence.round
-  claim every sensor: Sensor {
-    result.readings.get(sensor) == node.evidence.readings.get(sensor)
-  }
-
-  // It adds or drops a verdict only if that's its own, and one that it was told to lie about.
-  claim every verdict: Verdict {
-    if not is_bent(verdict, node, lies) {
-      result.verdicts.has(verdict) == node.evidence.verdicts.has(verdict)
-    }
-  }
+  claim is_message_from(result, node, lies)
 
   // So it stays within what the safety proof allows a faulty instrument.
   claim every world: World {

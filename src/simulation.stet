@@ -2,7 +2,7 @@
 import random
 import ./diagnosis { diagnose }
 import ./evidence { RoundNumber }
-import ./lies { Lie, distort }
+import ./lies { Lie, distort, is_message_from }
 import ./network { Conditions, Network, Ticks }
 import ./node { Measurement, Node }
 import ./ring { Celsius, Ring, Sensor }
@@ -181,6 +181,15 @@ fn Simulation.measure(edit self, readings: [Celsius]) {
 
 fn Simulation.gossip(edit self) {
   claim every sensor, node in @nodes { node.saved == (old @nodes)[sensor].saved }
+
+  // Each message is from a neighbor that's up, and is bent only as the plan says.
+  claim before Network.send(_, to, message) {
+    any node in old @nodes {
+      node.ring.are_neighbors(node.sensor, to)
+        and not (old self).is_down(node.sensor)
+        and is_message_from(message.value, node, old @plan.lies)
+    }
+  }
 
   for node in @nodes {
     if @is_down(node.sensor) { continue }
