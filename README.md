@@ -10,8 +10,9 @@ sensor as:
 - **undecided,** otherwise
 
 If no explanation fits, the node reports an unexplained disagreement. It always shows all the
-readings that have reached it, because **a real cold spot at only one or two sensors looks just like
-a fault.** NOTES.md has the exact rules.
+readings that have reached it, because **a real cold spot looks just like a fault if only one or two
+sensors report it,** even a wide one whose other sensors are down or stuck. NOTES.md has the exact
+rules.
 
 ## Running it
 Build it with `stet build`. Give it a tolerance, and a list of readings for each round, for a ring
@@ -45,10 +46,13 @@ A healthy round, and then a cold patch that no two faults explain, on a slow net
 | `--accuse 3:4`, `--vouch 3:4` | Sensor 3 always says that it disagrees, or agrees, with sensor 4. `3` alone means all its neighbors. Given both, it picks one for each message |
 | `--seed N` | Picks the random events. The same command always prints the same |
 
-It exits with 0 whatever the diagnosis, with 2 for a wrong argument, and with 3 if output was lost.
+It exits with 0 whatever the diagnosis, with 2 for a wrong argument, and with 3 if the diagnosis
+couldn't be written.
+
 Neighbors take a tick to swap readings, and their verdicts then travel two sensors a tick at best.
-So a ring of over 157, or a bad network, needs more `--ticks`. A round with 100 sensors takes under a
-second, and one with 300 about ten.
+So a ring of over 157, or a bad network, needs more `--ticks`. Two dead nodes side by side make
+reports go the long way round, which takes up to twice as long. A round with 100 sensors takes under
+a second, one with 300 up to 15 seconds, and one with 500 up to about 100.
 
 ## The code
 Each node's rules are in src/node.stet, which uses `ring`, `evidence`, `explanations` and
@@ -74,15 +78,16 @@ Proved of a node:
 - As soon as it has its own reading and a neighbor's, it has the right verdict on that neighbor.
 - If it restarts with its saved measurement, it has that reading, and won't measure that round again.
 
-Proved of a whole simulated run, at the end of each round, whatever is lost, late or restarted:
-- A liar bends only those of its own verdicts that it was told to. It passes on the round, the
-  readings and everyone else's verdicts as it has them.
-- A node that was up at the round's first tick has saved that round's reading. Any reading that a
-  node has for this round is the one that was given for that sensor.
+Proved of a whole simulated run, whatever is lost, late or restarted:
+- Each message is sent to a neighbor by a node that's up, and has the round, the readings and the
+  verdicts as that node has them. A liar bends only those of its own verdicts that it was told to.
+- At a round's end, a node that was up at its first tick has saved that round's reading. Any reading
+  that a node has for this round is the one that was given for that sensor.
 - Suppose that at most two instruments are faulty, liars included, and that sound neighbors read
-  within the tolerance. Then no node that has joined the round calls a sound sensor faulty or finds
-  it unexplained, and a sensor that it clears is sound or reads within the tolerance of a sound
-  neighbor. The report diagnoses no node that's still in another round.
+  within the tolerance, which they don't at a real cold spot. Then at a round's end, no node that
+  has joined it calls a sound sensor faulty or finds the round unexplained, and a sensor that it
+  clears is sound or reads within the tolerance of a sound neighbor.
+- The report diagnoses only this round's evidence.
 
 Proved on the same suppositions, in a ring of five or more, **once the reports have reached a node**
 (each sensor's reading, and its sound neighbors' verdicts on it):
@@ -91,11 +96,12 @@ Proved on the same suppositions, in a ring of five or more, **once the reports h
 
 Only tested:
 - That the reports do get through, and how soon. A network that delivered nothing would meet every
-  claim above.
-- The rates of loss and delay, which ticks an outage covers, that a node that's down sends and hears
-  nothing, and that a liar does tell its lies.
-- The command line, the exit codes, and turning a diagnosis into text, which includes showing the
-  readings when nothing fits. On drawn runs, the output is read back and compared with a plain model
-  of the rules (src/model.tests). On a perfect network, that model plays the whole run by itself.
+  claim above. A node that's down at a round's first tick has no reading or true verdicts to report.
+- The rates of loss and delay, which ticks an outage covers, that a node that's down hears nothing
+  and forgets the gossip, and that a liar does tell its lies.
+- The command line, the exit codes, and that what's printed for a node is its own diagnosis, with
+  its readings even when nothing fits. On drawn runs, the output is read back and compared with a
+  plain model of the rules (src/model.tests). On a perfect network, that model plays the whole run
+  by itself.
 
 Checked at run time: a round has one reading for each node, and no sensor judges itself.
