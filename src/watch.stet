@@ -1,0 +1,51 @@
+// One node's watch for cold salt. Unlike its evidence, this spans rounds, and is never gossiped.
+import ./diagnosis { Diagnosis }
+import ./evidence { Evidence, RoundNumber }
+import ./node { Measurement }
+import ./ring { Celsius, Sensor }
+
+// An alarm isn't stored, but follows from the two maps. So it doesn't matter in which order a low
+// reading and a later round's warm one reach the node.
+pub type Watch {
+  pub readonly cold: Celsius,
+
+  // For each sensor, the low reading of the latest round that the node has had one from.
+  pub readonly lows: Map<Sensor, Measurement>,
+
+  // For each sensor, the latest round in which the node found it warm.
+  pub readonly warm_rounds: Map<Sensor, RoundNumber>,
+}
+
+pub fn Watch.new(cold: Celsius) -> Watch { Watch { cold, lows: Map(), warm_rounds: Map() } }
+
+pub fn Watch.is_low(self, reading: Celsius) -> Bool { reading < @cold }
+
+// The low reading that holds an alarm on the sensor, if there is one.
+pub fn Watch.alarm(self, sensor: Sensor) -> Measurement? {
+  low = try @lows.get(sensor)
+  if @warm_rounds.get(sensor) is some(round) and round > low.round { none } else { low }
+}
+
+// Whether `round` is the latest in which the node found the sensor warm.
+pub fn Watch.is_warm(self, sensor: Sensor, round: RoundNumber) -> Bool {
+  @warm_rounds.get(sensor) == round
+}
+
+// Notes a message's low readings, whichever round it's from.
+pub fn Watch.hear(edit self, message: Evidence) {
+  for sensor, reading in message.readings {
+    if not @is_low(reading) { continue }
+    if @lows.get(sensor) is some(low) and low.round >= message.round { continue }
+    @lows[sensor] = Measurement { round: message.round, reading }
+  }
+}
+
+// Notes which sensors are warm in the table that a round ended with.
+pub fn Watch.find_warm(edit self, evidence: Evidence, found: Diagnosis) {
+  :explained(standings) = found else return
+  for sensor, reading in evidence.readings {
+    if standings.get(sensor) == :cleared and not @is_low(reading) {
+      @warm_rounds[sensor] = evidence.round
+    }
+  }
+}
