@@ -1,9 +1,12 @@
 // The rules that each node follows. A node has no clock and no network of its own: whatever drives
-// it says when to measure, hands it messages, and keeps sending its `evidence` to its `neighbors`.
-// Since every message has all that its sender knows, any later one makes up for one that's lost.
+// it says when to measure and when a round ends, hands it messages, and keeps sending its
+// `evidence` to its `neighbors`. Since every message has all that its sender knows of the round,
+// any later one makes up for one that's lost.
+import ./diagnosis { diagnose }
 import ./evidence { Evidence, RoundNumber, Verdict }
 import ./ring { Celsius, Ring, Sensor }
 import ./safety { World, is_truthful }
+import ./watch { Watch }
 
 pub data Measurement { round: RoundNumber, reading: Celsius }
 
@@ -31,9 +34,12 @@ pub type Node {
   pub readonly sensor: Sensor,
   pub readonly neighbors: List<Sensor>,
 
-  // The latest measurement. It's written to lasting memory before anything more is sent, and is all
-  // that survives a restart.
+  // The latest measurement. It's written to lasting memory before anything more is sent.
   pub readonly saved: Measurement?,
+
+  // None if no limit was set for cold salt. It's kept in lasting memory too, and only these two
+  // survive a restart.
+  pub readonly watch: Watch?,
   pub readonly evidence: Evidence,
 }
   claim every other: Sensor { @neighbors.has(other) == @ring.are_neighbors(@sensor, other) }
@@ -54,7 +60,12 @@ pub spec fn Node.holds_truth(self, world: World) -> Bool {
 
 // Starts a node, with what it had saved if this is a restart. It doesn't measure again, since the
 // salt may have changed since its neighbors measured.
-pub fn Node.new(ring: Ring, sensor: Sensor, saved: Measurement? = none) -> Node {
+pub fn Node.new(
+  ring: Ring,
+  sensor: Sensor,
+  saved: Measurement? = none,
+  take watch: Watch? = none,
+) -> Node {
   claim result.ring == ring and result.sensor == sensor and result.saved == saved
   claim if saved is some(last) {
     result.evidence.round == last.round and result.evidence.readings.get(sensor) == last.reading
@@ -68,7 +79,7 @@ pub fn Node.new(ring: Ring, sensor: Sensor, saved: Measurement? = none) -> Node 
 
   neighbors = ring.neighbors(sensor)
   evidence = if saved is some(last) { own_evidence(sensor, last) } else { Evidence(0) }
-  Node { ring, sensor, neighbors, saved, evidence }
+  Node { ring, sensor, neighbors, saved, watch, evidence }
 }
 
 fn own_evidence(sensor: Sensor, measurement: Measurement) -> Evidence {
@@ -104,7 +115,7 @@ pub fn Node.measure(edit self, measurement: Measurement) {
 // passes on the others' reports.
 pub fn Node.receive(edit self, message: Evidence) {
   claim @evidence.round == max(old @evidence.round, message.round)
-  claim identical(self, Node { ..old self, evidence: @evidence })
+  claim identical(self, Node { ..old self, evidence: @evidence, watch: @watch })
 
   // It keeps all that it knew of the round, and all that the message brings.
   claim if @evidence.round == old @evidence.round { @evidence.covers(old @evidence) }
@@ -123,11 +134,21 @@ pub fn Node.receive(edit self, message: Evidence) {
     }
   }
 
+  if edit @watch is some(watch) { watch.hear(message) }
   @evidence.merge(message)
   for neighbor in @neighbors {
     if judge(@ring, @sensor, neighbor, @evidence) is some(verdict) {
       @evidence.add_verdict(verdict)
     }
+  }
+}
+
+// A node that missed the round has no table for it, and so finds nobody warm.
+pub fn Node.end_round(edit self, round: RoundNumber) {
+  claim identical(self, Node { ..old self, watch: @watch })
+
+  if @evidence.round == round and edit @watch is some(watch) {
+    watch.find_warm(@evidence, diagnose(@ring, @evidence))
   }
 }
 

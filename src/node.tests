@@ -1,4 +1,4 @@
-import ./samples { heard, ring_of }
+import ./samples { heard, honest, ring_of }
 
 fn measured(sensor: Sensor, round: RoundNumber, reading: Celsius) -> Node {
   var node = Node(ring_of(8), sensor)
@@ -40,4 +40,33 @@ test "a restart forgets the gossip, and keeps the round's reading" {
 
   restarted.receive(measured(1, 1, 400).evidence)
   expect restarted.evidence == node.evidence
+}
+
+fn watchful() -> Node { Node(ring_of(5), 0, watch: Watch(290)) }
+
+fn Node.alarm(self, sensor: Sensor) -> Measurement? { (try @watch).alarm(sensor) }
+
+test "a node raises an alarm as soon as it takes or hears a low reading" {
+  var node = watchful()
+  node.measure(Measurement { round: 1, reading: 250 })
+  expect node.alarm(0) == Measurement { round: 1, reading: 250 }
+  node.receive(measured(1, 1, 260).evidence)
+  expect node.alarm(1) == Measurement { round: 1, reading: 260 }
+}
+
+test "a late low reading raises an alarm, and stays out of the table" {
+  var node = watchful()
+  node.measure(Measurement { round: 2, reading: 300 })
+  node.receive(measured(1, 1, 250).evidence)
+  expect node.alarm(1) == Measurement { round: 1, reading: 250 }
+  expect node.evidence == measured(0, 2, 300).evidence
+}
+
+test "a node that missed the round finds nobody warm by an earlier round's table" {
+  var node = watchful()
+  node.receive(honest([300, 300, 300, 300, 300]))
+  node.end_round(2)
+  expect node.watch == Watch(290)
+  node.end_round(1)
+  expect node.watch is some(watch) and watch.is_warm(3, 1)
 }

@@ -7,6 +7,7 @@ import ./network { Conditions, Network, Ticks }
 import ./node { Measurement, Node }
 import ./ring { Celsius, Ring, Sensor }
 import ./safety { World, a_diagnosis_does_no_harm, is_harmless, is_truthful, is_within_design }
+import ./watch { Watch }
 
 // Ticks count from 1 through the whole run. With no `last`, the node never comes back.
 pub data Outage { sensor: Sensor, first: Int = 1, last: Int? = none }
@@ -19,6 +20,7 @@ pub data Plan {
   outages: List<Outage> = [],
   lies: List<Lie> = [],
   seed: Int = 1,
+  cold: Celsius? = none,
 }
 
 // The world has this plan's ring, and counts every liar as faulty.
@@ -67,7 +69,8 @@ pub fn Simulation.new(plan: Plan) -> Simulation {
     liars_rng: random.stream(plan.seed, 1),
     tick: 0,
     round: 0,
-    nodes: plan.ring.sensors().map(sensor => Node(plan.ring, sensor)),
+    nodes: plan.ring.sensors()
+      .map(sensor => Node(plan.ring, sensor, watch: plan.cold.map(cold => Watch(cold)))),
   }
 }
 
@@ -126,6 +129,8 @@ pub fn Simulation.run_round(edit self, readings: [Celsius]) {
     @gossip()
   }
 
+  @end_round()
+
   spec with_liars = World {
     ring: @plan.ring,
     round: @round,
@@ -156,7 +161,9 @@ fn Simulation.cut_power(edit self) {
   claim every sensor, node in @nodes { node.saved == (old @nodes)[sensor].saved }
 
   for edit node in @nodes {
-    if @plan.is_down(node.sensor, @tick) { node = Node(node.ring, node.sensor, node.saved) }
+    if @plan.is_down(node.sensor, @tick) {
+      node = Node(node.ring, node.sensor, node.saved, node.watch)
+    }
   }
 }
 
@@ -203,5 +210,13 @@ fn Simulation.gossip(edit self) {
 
   for packet in @network.tick() {
     if not @is_down(packet.to) { @nodes[packet.to].receive(packet.message.value) }
+  }
+}
+
+fn Simulation.end_round(edit self) {
+  claim every sensor, node in @nodes { node.saved == (old @nodes)[sensor].saved }
+
+  for edit node in @nodes {
+    if not @plan.is_down(node.sensor, @tick) { node.end_round(@round) }
   }
 }

@@ -171,3 +171,42 @@ test "two liars can't get a dead sensor cleared" {
   lies: List<Lie> = [Lie { judge: 1, outcome: :agrees }, Lie { judge: 3, outcome: :agrees }]
   expect verdict_despite(lies, outages: [Outage { sensor: 2 }]) == "..?....."
 }
+
+// For each node, the round of the reading that holds its alarm on the sensor, or 0 with no alarm.
+fn Simulation.alarms_on(self, sensor: Sensor) -> List<Int> {
+  @nodes.map(node => Int(node.watch?.alarm(sensor)?.round else 0))
+}
+
+test "an alarm outlasts restarts, and is lifted only by a node that finds the sensor warm" {
+  outages: List<Outage> = [
+    Outage { sensor: 0, first: 39, last: 40 },
+    Outage { sensor: 1, first: 80, last: 80 },
+  ]
+  plan = Plan { ..plan_for(5), outages, cold: 500 }
+  cold = readings_with(5, [2])
+  warm = readings_with(5, [])
+  expect run(plan, [cold]).alarms_on(2) == [1, 1, 1, 1, 1]
+  expect run(plan, [cold, warm]).alarms_on(2) == [0, 1, 0, 0, 0]
+  expect run(plan, [cold, warm, warm]).alarms_on(2) == [0, 0, 0, 0, 0]
+}
+
+// Node 0 is down for all of round 1, and node 2 for all of round 2.
+test "a node doesn't pass its alarms on" {
+  outages: List<Outage> = [Outage { sensor: 0, last: 40 }, Outage { sensor: 2, first: 41 }]
+  plan = Plan { ..plan_for(5), outages, cold: 500 }
+  expect run(plan, [readings_with(5, [2]), readings_with(5, [])]).alarms_on(2) == [0, 1, 1, 1, 1]
+}
+
+// Messages take up to 70 ticks, so round 1's low reading keeps arriving in round 3, in which
+// sensor 2 is down and can't be found warm again. Node 0 restarts in that round too.
+test "a node that found a sensor warm ignores its older readings, even after a restart" {
+  outages: List<Outage> = [
+    Outage { sensor: 0, first: 82, last: 82 },
+    Outage { sensor: 2, first: 81 },
+  ]
+  plan = Plan { ..plan_for(5), conditions: Conditions { max_delay: 70 }, outages, cold: 500 }
+  rounds: List<List<Celsius>> = [readings_with(5, [2]), readings_with(5, []), readings_with(5, [])]
+  expect run(plan, rounds[..1]).alarms_on(2)[0] == 1
+  expect run(plan, rounds[..2]).alarms_on(2)[0] == 0
+  expect run(plan, rounds).alarms_on(2)[0] == 0
+}
