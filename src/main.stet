@@ -4,7 +4,7 @@ import io
 import ./arguments { Down, Readings, Tests }
 import ./network { Conditions, Percent, Ticks }
 import ./report
-import ./ring { Ring, Tolerance }
+import ./ring { Celsius, Ring, Tolerance }
 import ./simulation { Plan, Simulation }
 
 const program = "sensors"
@@ -16,6 +16,7 @@ type Rounds = List<Readings> where it.size > 0
 data Options {
   rounds: Rounds,        // for each round, what sensors 1, 2, 3... read, as in 565,566.5,564
   tolerance: Tolerance,  // how far apart two neighbors' readings may be, and still agree
+  cold: Celsius?,        // raise an alarm for a reading below this
   ticks: Ticks = 40,     // how long a round lasts; each node gossips once in a tick
   loss: Percent = 0,     // the share of messages that the network loses
   delay: Ticks = 1,      // the longest that a message takes
@@ -28,6 +29,7 @@ data Options {
 Options is cli.Cli {
   rounds as "READINGS",
   tolerance as "-t --tolerance DEGREES",
+  cold as "--cold DEGREES",
   loss as "--loss PERCENT",
   delay as "--delay TICKS",
   down as "--down SENSOR:TICKS",
@@ -64,6 +66,7 @@ fn make_plan(options: Options) -> Plan {
     outages,
     lies,
     seed: options.seed,
+    cold: options.cold,
   }
 }
 

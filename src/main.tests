@@ -187,20 +187,261 @@ test "on a bad network, the command plays the run that its options describe" (se
   })
 }
 
-table Mistake   | arguments: Str                  | message: Str {
-  no_tolerance  | "1,2,3"                         | "--tolerance is needed"
-  negative      | "-t -1 1,2,3"                   | "--tolerance: can't be negative"
-  tiny_ring     | "-t 1 1,2"                      | "a ring needs at least 3 sensors"
-  uneven_rounds | "-t 1 1,2,3 1,2,3,4"            | "every round needs the same number of readings"
-  over_100      | "-t 1 1,2,3 --loss 101"         | "--loss: has to be from 0 to 100"
-  no_such_node  | "-t 1 1,2,3 --down 4"           | "--down names a sensor that isn't in the ring"
-  no_such_liar  | "-t 1 1,2,3 --vouch 4"          | "a liar has to be in the ring"
-  too_far       | "-t 1 1,2,3,4,5,6 --accuse 1:4" | "a sensor tests only the two nearest on each side"
-  no_ticks      | "-t 1 1,2,3 --ticks 0"          | "--ticks: has to be at least 1"
-  no_number     | "-t 1 1,,3"                     | "READINGS has to be numbers with at most two decimals and commas between, as in 565,566.5,564"
+table Mistake   | arguments: Str                    | message: Str {
+  no_tolerance  | "1,2,3"                           | "--tolerance is needed"
+  negative      | "-t -1 1,2,3"                     | "--tolerance: can't be negative"
+  tiny_ring     | "-t 1 1,2"                        | "a ring needs at least 3 sensors"
+  uneven_rounds | "-t 1 1,2,3 1,2,3,4"              | "every round needs the same number of readings"
+  over_100      | "-t 1 1,2,3 --loss 101"           | "--loss: has to be from 0 to 100"
+  no_such_node  | "-t 1 1,2,3 --down 4"             | "--down names a sensor that isn't in the ring"
+  no_such_liar  | "-t 1 1,2,3 --vouch 4"            | "a liar has to be in the ring"
+  too_far       | "-t 1 1,2,3,4,5,6 --accuse 1:4"   | "a sensor tests only the two nearest on each side"
+  no_ticks      | "-t 1 1,2,3 --ticks 0"            | "--ticks: has to be at least 1"
+  bad_cold      | "-t 3 --cold chilly 300,300,300"  | "--cold has to be a number with at most 2 decimal places"
+  fine_cold     | "-t 3 --cold 290.001 300,300,300" | "--cold has to be a number with at most 2 decimal places"
+  no_number     | "-t 1 1,,3"                       | "READINGS has to be numbers with at most two decimals and commas between, as in 565,566.5,564"
 }
 
 test "a mistake in the arguments is refused" with scenarios {
   mistake = each(Mistake.all)
   expect_refusal(mistake.arguments, mistake.message)
+}
+
+// As expect_output, for a run that watches for salt below 290.
+fn expect_watch(arguments: Str, expected: Str) {
+  expect_output("-t 3 --cold 290 {arguments}", expected)
+}
+
+test "a reading equal to the limit is warm" with scenarios {
+  expect_watch(
+    "290,291,292,291,290",
+    """
+      Round 1, nodes 1-5: no disagreement heard of
+      sensor  reading  standing  in dispute with
+           1   290.00  cleared
+           2   291.00  cleared
+           3   292.00  cleared
+           4   291.00  cleared
+           5   290.00  cleared
+      all warm
+      """,
+  )
+}
+
+test "an alarm says whether the salt is cold, or the sensor may be faulty" with scenarios {
+  expect_watch(
+    "292,291,289.99,291,292,293,293 300,300,250,300,250,300,300 300,300,250,250,250,300,300",
+    """
+      Round 1, nodes 1-7: no disagreement heard of
+      sensor  reading  standing  in dispute with
+           1   292.00  cleared
+           2   291.00  cleared
+           3   289.99  cleared
+           4   291.00  cleared
+           5   292.00  cleared
+           6   293.00  cleared
+           7   293.00  cleared
+      ALARM at 3: cold (289.99 in round 1)
+
+      Round 2, nodes 1-7: explained by faults in 3 and 5
+      sensor  reading  standing  in dispute with
+           1   300.00  cleared   3
+           2   300.00  cleared   3
+           3   250.00  faulty    1, 2, 4
+           4   300.00  cleared   3, 5
+           5   250.00  faulty    4, 6, 7
+           6   300.00  cleared   5
+           7   300.00  cleared   5
+      ALARM at 3: cold or faulty (250.00 in round 2)
+      ALARM at 5: cold or faulty (250.00 in round 2)
+
+      Round 3, nodes 1-7: UNEXPLAINED DISAGREEMENT, which no two faulty instruments account for
+      sensor  reading  standing  in dispute with
+           1   300.00  -         3
+           2   300.00  -         3, 4
+           3   250.00  -         1, 2
+           4   250.00  -         2, 6
+           5   250.00  -         6, 7
+           6   300.00  -         4, 5
+           7   300.00  -         5
+      ALARM at 3: cold (250.00 in round 3)
+      ALARM at 4: cold (250.00 in round 3)
+      ALARM at 5: cold (250.00 in round 3)
+      unwatched: 1, 2, 6, 7
+      """,
+  )
+}
+
+test "an alarm is held through silence, a restart and a faulty high reading" with scenarios {
+  expect_watch(
+    "--down 3:41-80 --down 1:50-55 300,300,250,300,300,300,300 300,300,250,300,300,300,300 "
+      + "300,300,565,300,300,300,300 300,300,300,300,300,300,300",
+    """
+      Round 1, nodes 1-7: explained by a fault in 3
+      sensor  reading  standing  in dispute with
+           1   300.00  cleared   3
+           2   300.00  cleared   3
+           3   250.00  faulty    1, 2, 4, 5
+           4   300.00  cleared   3
+           5   300.00  cleared   3
+           6   300.00  cleared
+           7   300.00  cleared
+      ALARM at 3: cold or faulty (250.00 in round 1)
+
+      Round 2, nodes 1, 2, 4-7: no disagreement heard of
+      sensor  reading  standing   in dispute with
+           1   300.00  cleared
+           2   300.00  cleared
+           3  missing  undecided
+           4   300.00  cleared
+           5   300.00  cleared
+           6   300.00  cleared
+           7   300.00  cleared
+      ALARM at 3: not lifted (250.00 in round 1)
+
+      Round 2, node 3: down
+
+      Round 3, nodes 1-7: explained by a fault in 3
+      sensor  reading  standing  in dispute with
+           1   300.00  cleared   3
+           2   300.00  cleared   3
+           3   565.00  faulty    1, 2, 4, 5
+           4   300.00  cleared   3
+           5   300.00  cleared   3
+           6   300.00  cleared
+           7   300.00  cleared
+      ALARM at 3: not lifted (250.00 in round 1)
+
+      Round 4, nodes 1-7: no disagreement heard of
+      sensor  reading  standing  in dispute with
+           1   300.00  cleared
+           2   300.00  cleared
+           3   300.00  cleared
+           4   300.00  cleared
+           5   300.00  cleared
+           6   300.00  cleared
+           7   300.00  cleared
+      all warm
+      """,
+  )
+}
+
+test "a sensor that missed the measuring is unwatched" with scenarios {
+  expect_watch(
+    "--down 3:1 300,300,250,300,300,300,300 300,300,300,300,300,300,300",
+    """
+      Round 1, nodes 1-7: no disagreement heard of
+      sensor  reading  standing   in dispute with
+           1   300.00  cleared
+           2   300.00  cleared
+           3  missing  undecided
+           4   300.00  cleared
+           5   300.00  cleared
+           6   300.00  cleared
+           7   300.00  cleared
+      unwatched: 3
+
+      Round 2, nodes 1-7: no disagreement heard of
+      sensor  reading  standing  in dispute with
+           1   300.00  cleared
+           2   300.00  cleared
+           3   300.00  cleared
+           4   300.00  cleared
+           5   300.00  cleared
+           6   300.00  cleared
+           7   300.00  cleared
+      all warm
+      """,
+  )
+}
+
+test "liars who leave a sensor undecided keep its alarm up" with scenarios {
+  expect_watch(
+    "--accuse 2:3 --accuse 4:3 300,300,250,300,300,300,300 300,300,300,300,300,300,300",
+    """
+      Round 1, nodes 1-7: explained by a fault in 3
+      sensor  reading  standing  in dispute with
+           1   300.00  cleared   3
+           2   300.00  cleared   3
+           3   250.00  faulty    1, 2, 4, 5
+           4   300.00  cleared   3
+           5   300.00  cleared   3
+           6   300.00  cleared
+           7   300.00  cleared
+      ALARM at 3: cold or faulty (250.00 in round 1)
+
+      Round 2, nodes 1-7: explained by a fault in 3, or faults in 2 and 4
+      sensor  reading  standing   in dispute with
+           1   300.00  cleared
+           2   300.00  undecided  3
+           3   300.00  undecided  2, 4
+           4   300.00  undecided  3
+           5   300.00  cleared
+           6   300.00  cleared
+           7   300.00  cleared
+      ALARM at 3: not lifted (250.00 in round 1)
+      unwatched: 2, 4
+      """,
+  )
+}
+
+test "a late low reading raises an alarm at a node that missed its round" with scenarios {
+  expect_watch(
+    "--ticks 4 --down 1:1-4 --down 3:5 300,300,250,300,300 300,300,300,300,300",
+    """
+      Round 1, node 1: down
+
+      Round 1, nodes 2-5: explained by a fault in 3
+      sensor  reading  standing   in dispute with
+           1  missing  undecided
+           2   300.00  cleared    3
+           3   250.00  faulty     2, 4, 5
+           4   300.00  cleared    3
+           5   300.00  cleared    3
+      ALARM at 3: cold or faulty (250.00 in round 1)
+      unwatched: 1
+
+      Round 2, nodes 1-5: no disagreement heard of
+      sensor  reading  standing   in dispute with
+           1   300.00  cleared
+           2   300.00  cleared
+           3  missing  undecided
+           4   300.00  cleared
+           5   300.00  cleared
+      ALARM at 3: not lifted (250.00 in round 1)
+      """,
+  )
+}
+
+test "a node that missed the round shows its alarms, and one that's down shows none"
+    with scenarios {
+  expect_watch(
+    "--ticks 2 --down 1:3 --down 2:3- --down 3:3- 300,250,300 300,300,300",
+    """
+      Round 1, nodes 1-3: explained by a fault in 2, or faults in 1 and 3
+      sensor  reading  standing   in dispute with
+           1   300.00  undecided  2
+           2   250.00  undecided  1, 3
+           3   300.00  undecided  2
+      ALARM at 2: cold or faulty (250.00 in round 1)
+      unwatched: 1, 3
+
+      Round 2, node 1: missed this round
+      ALARM at 2: not lifted (250.00 in round 1)
+      unwatched: 1, 3
+
+      Round 2, nodes 2, 3: down
+      """,
+  )
+}
+
+// Node 1 is down at the end of round 2, so it alone still has round 1's alarm.
+test "nodes with the same table and different alarms don't share it" with scenarios {
+  with_tool(() => {
+    warm = "300,300,300,300,300"
+    arguments = "-t 3 --down 1:80 --down 3:81- 300,300,250,300,300 {warm} {warm}"
+    expect run_command(arguments).stdout.contains("Round 3, nodes 1, 2, 4, 5: ")
+    output = run_command("--cold 290 {arguments}").stdout
+    expect output.contains("Round 3, node 1: ") and output.contains("Round 3, nodes 2, 4, 5: ")
+  })
 }

@@ -1,11 +1,12 @@
 // Words the nodes' conclusions for the operator. Sensors are numbered from 1 here.
 import unicode
 import ./diagnosis { Diagnosis, diagnose }
-import ./evidence { Evidence }
+import ./evidence { Evidence, RoundNumber }
 import ./explanations { Explanation }
 import ./node { Node }
 import ./ring { Ring, Sensor }
 import ./simulation { Simulation }
+import ./watch { Watch }
 
 // What each node concludes at the end of the latest round. Nodes that say the same share a table.
 pub fn describe_round(simulation: Simulation) -> Text {
@@ -29,12 +30,15 @@ fn describe_node(node: Node, simulation: Simulation) -> Text {
   if simulation.is_down(node.sensor) { return "down\n" }
 
   // What it knows of an earlier round mustn't pass for this one's.
-  if node.evidence.round != simulation.round { return "missed this round\n" }
-  describe_view(node.ring, node.evidence)
+  if node.evidence.round != simulation.round {
+    return "missed this round\n{describe_watch(node, simulation.round, none)}"
+  }
+
+  found = diagnose(node.ring, node.evidence)
+  describe_view(node.ring, node.evidence, found) + describe_watch(node, simulation.round, found)
 }
 
-fn describe_view(ring: Ring, evidence: Evidence) -> Text {
-  found = diagnose(ring, evidence)
+fn describe_view(ring: Ring, evidence: Evidence, found: Diagnosis) -> Text {
   headline = match found {
     :explained(_) => describe_explanations(explanations.smallest(ring, evidence))
     :unexplained => "UNEXPLAINED DISAGREEMENT, which no two faulty instruments account for"
@@ -73,6 +77,36 @@ fn sensor_table(ring: Ring, evidence: Evidence, found: Diagnosis) -> Text {
   }
 
   unicode.format_table(rows, [:right, :right])
+}
+
+// The lines below a node's table. `found` is none if it missed the round, and so has no table.
+fn describe_watch(node: Node, round: RoundNumber, found: Diagnosis?) -> Text {
+  watch = node.watch else return ""
+  var lines = "", unwatched = List<Sensor>()
+  for sensor in node.ring.sensors() {
+    if watch.alarm(sensor) is some(low) {
+      words = alarm_words(sensor, watch, node.evidence, found)
+      lines.add("ALARM at {sensor + 1}: {words} ({low.reading} in round {low.round})\n")
+    } else if not watch.is_warm(sensor, round) {
+      unwatched.push(sensor)
+    }
+  }
+
+  if not unwatched.is_empty() { lines.add("unwatched: {number_list(unwatched)}\n") }
+  if lines.is_empty() { "all warm\n" } else { lines }
+}
+
+fn alarm_words(sensor: Sensor, watch: Watch, evidence: Evidence, found: Diagnosis?) -> Text {
+  reads_low = evidence.readings.get(sensor) is some(reading) and watch.is_low(reading)
+  match found {
+    some(:explained(standings)) if reads_low => if standings[sensor] == :cleared {
+      "cold"
+    } else {
+      "cold or faulty"
+    }
+    some(:unexplained) if reads_low => "cold"
+    else => "not lifted"
+  }
 }
 
 // Lists each sensor once, in order, and shortens runs of three or more, as in "1-4, 6, 7".
