@@ -6,6 +6,7 @@ import ./network { Conditions, Percent, Ticks }
 import ./report
 import ./ring { Celsius, Ring, Tolerance }
 import ./simulation { Plan, Simulation }
+import ./summary { Summary }
 
 const program = "sensors"
 
@@ -70,16 +71,23 @@ fn make_plan(options: Options) -> Plan {
   }
 }
 
+// Prints the run, and returns the exit code.
+fn play(plan: Plan, rounds: [Readings]) -> u8 {
+  var simulation = Simulation(plan), summary = Summary()
+  for readings in rounds {
+    simulation.run_round(readings.values)
+    summary.add_round(simulation)
+    io.write_stdout(report.describe_round(simulation))
+  }
+
+  if plan.cold is none { return 0 }
+  salt = summary.salt()
+  io.write_stdout(report.describe_salt(salt))
+  salt.exit_code()
+}
+
 fn main() -> u8 {
   options = cli.read<Options>(program) catch e { return cli.report(e) }
   plan = make_plan(options) catch e { return cli.report(e) }
-  var simulation = Simulation(plan)
-  for readings in options.rounds {
-    simulation.run_round(readings.values)
-    io.write_stdout(report.describe_round(simulation)) catch e {
-      return io.report(3, "sensors: the output is incomplete: {e}")
-    }
-  }
-
-  0
+  play(plan, options.rounds) catch e { io.report(3, "sensors: the output is incomplete: {e}") }
 }

@@ -1,5 +1,6 @@
 // These tests run the real main on a simulated machine.
 import random
+import system { FakeStdout, Stdout }
 import server/scenarios { CommandResult, run_command }
 import ./lies { Lie }
 import ./model
@@ -207,31 +208,34 @@ test "a mistake in the arguments is refused" with scenarios {
   expect_refusal(mistake.arguments, mistake.message)
 }
 
-// As expect_output, for a run that watches for salt below 290.
-fn expect_watch(arguments: Str, expected: Str) {
-  expect_output("-t 3 --cold 290 {arguments}", expected)
+// Checks a run that watches for salt below 290.
+fn expect_watch(arguments: Str, exit_code: u8, expected: Str) {
+  with_tool(() => {
+    expect run_command("-t 3 --cold 290 {arguments}")
+      == CommandResult { exit_code, stdout: "{expected}\n" }
+  })
 }
 
 test "a reading equal to the limit is warm" with scenarios {
-  expect_watch(
-    "290,291,292,291,290",
-    """
-      Round 1, nodes 1-5: no disagreement heard of
-      sensor  reading  standing  in dispute with
-           1   290.00  cleared
-           2   291.00  cleared
-           3   292.00  cleared
-           4   291.00  cleared
-           5   290.00  cleared
-      all warm
-      """,
-  )
+  expect_watch("290,291,292,291,290", exit_code: 0, expected: """
+    Round 1, nodes 1-5: no disagreement heard of
+    sensor  reading  standing  in dispute with
+         1   290.00  cleared
+         2   291.00  cleared
+         3   292.00  cleared
+         4   291.00  cleared
+         5   290.00  cleared
+    all warm
+
+    Salt: warm throughout
+    """)
 }
 
 test "an alarm says whether the salt is cold, or the sensor may be faulty" with scenarios {
   expect_watch(
     "292,291,289.99,291,292,293,293 300,300,250,300,250,300,300 300,300,250,250,250,300,300",
-    """
+    exit_code: 4,
+    expected: """
       Round 1, nodes 1-7: no disagreement heard of
       sensor  reading  standing  in dispute with
            1   292.00  cleared
@@ -268,6 +272,8 @@ test "an alarm says whether the salt is cold, or the sensor may be faulty" with 
       ALARM at 4: cold (250.00 in round 3)
       ALARM at 5: cold (250.00 in round 3)
       unwatched: 1, 2, 6, 7
+
+      Salt: ALARM in rounds 1-3
       """,
   )
 }
@@ -276,7 +282,8 @@ test "an alarm is held through silence, a restart and a faulty high reading" wit
   expect_watch(
     "--down 3:41-80 --down 1:50-55 300,300,250,300,300,300,300 300,300,250,300,300,300,300 "
       + "300,300,565,300,300,300,300 300,300,300,300,300,300,300",
-    """
+    exit_code: 4,
+    expected: """
       Round 1, nodes 1-7: explained by a fault in 3
       sensor  reading  standing  in dispute with
            1   300.00  cleared   3
@@ -322,6 +329,8 @@ test "an alarm is held through silence, a restart and a faulty high reading" wit
            6   300.00  cleared
            7   300.00  cleared
       all warm
+
+      Salt: ALARM in rounds 1-3
       """,
   )
 }
@@ -329,7 +338,8 @@ test "an alarm is held through silence, a restart and a faulty high reading" wit
 test "a sensor that missed the measuring is unwatched" with scenarios {
   expect_watch(
     "--down 3:1 300,300,250,300,300,300,300 300,300,300,300,300,300,300",
-    """
+    exit_code: 5,
+    expected: """
       Round 1, nodes 1-7: no disagreement heard of
       sensor  reading  standing   in dispute with
            1   300.00  cleared
@@ -351,6 +361,8 @@ test "a sensor that missed the measuring is unwatched" with scenarios {
            6   300.00  cleared
            7   300.00  cleared
       all warm
+
+      Salt: not fully watched in round 1
       """,
   )
 }
@@ -358,7 +370,8 @@ test "a sensor that missed the measuring is unwatched" with scenarios {
 test "liars who leave a sensor undecided keep its alarm up" with scenarios {
   expect_watch(
     "--accuse 2:3 --accuse 4:3 300,300,250,300,300,300,300 300,300,300,300,300,300,300",
-    """
+    exit_code: 4,
+    expected: """
       Round 1, nodes 1-7: explained by a fault in 3
       sensor  reading  standing  in dispute with
            1   300.00  cleared   3
@@ -381,6 +394,8 @@ test "liars who leave a sensor undecided keep its alarm up" with scenarios {
            7   300.00  cleared
       ALARM at 3: not lifted (250.00 in round 1)
       unwatched: 2, 4
+
+      Salt: ALARM in rounds 1, 2
       """,
   )
 }
@@ -388,7 +403,8 @@ test "liars who leave a sensor undecided keep its alarm up" with scenarios {
 test "a late low reading raises an alarm at a node that missed its round" with scenarios {
   expect_watch(
     "--ticks 4 --down 1:1-4 --down 3:5 300,300,250,300,300 300,300,300,300,300",
-    """
+    exit_code: 4,
+    expected: """
       Round 1, node 1: down
 
       Round 1, nodes 2-5: explained by a fault in 3
@@ -409,6 +425,8 @@ test "a late low reading raises an alarm at a node that missed its round" with s
            4   300.00  cleared
            5   300.00  cleared
       ALARM at 3: not lifted (250.00 in round 1)
+
+      Salt: ALARM in rounds 1, 2
       """,
   )
 }
@@ -417,7 +435,8 @@ test "a node that missed the round shows its alarms, and one that's down shows n
     with scenarios {
   expect_watch(
     "--ticks 2 --down 1:3 --down 2:3- --down 3:3- 300,250,300 300,300,300",
-    """
+    exit_code: 4,
+    expected: """
       Round 1, nodes 1-3: explained by a fault in 2, or faults in 1 and 3
       sensor  reading  standing   in dispute with
            1   300.00  undecided  2
@@ -431,6 +450,8 @@ test "a node that missed the round shows its alarms, and one that's down shows n
       unwatched: 1, 3
 
       Round 2, nodes 2, 3: down
+
+      Salt: ALARM in rounds 1, 2
       """,
   )
 }
@@ -444,4 +465,44 @@ test "nodes with the same table and different alarms don't share it" with scenar
     output = run_command("--cold 290 {arguments}").stdout
     expect output.contains("Round 3, node 1: ") and output.contains("Round 3, nodes 2, 4, 5: ")
   })
+}
+
+fn expect_ending(arguments: Str, exit_code: u8, last_line: Str) {
+  with_tool(() => {
+    ended = run_command("-t 3 {arguments}")
+    expect ended.exit_code == exit_code and ended.stdout.ends_with("\n\n{last_line}\n")
+  })
+}
+
+test "a tank that's cold throughout raises the alarm" with scenarios {
+  expect_ending("--cold 290 240,240,240,240,240", 4, "Salt: ALARM in round 1")
+}
+
+test "the limit may be negative, or have decimals" with scenarios {
+  expect_ending("--cold -5.5 -5.5,-5,-4", 0, "Salt: warm throughout")
+  expect_ending("--cold -5.5 -5.51,-5,-4", 4, "Salt: ALARM in round 1")
+}
+
+test "an alarm that only a dead node has isn't printed, and the run still isn't warm"
+    with scenarios {
+  expect_ending(
+    "--cold 290 --loss 100 --down 2:2- 300,250,300",
+    5,
+    "Salt: not fully watched in round 1",
+  )
+}
+
+test "a sensor is watched if any one node finds it warm" with scenarios {
+  expect_ending(
+    "--cold 290 --down 1:40 --down 2:40 --down 3:40 --down 4:40 300,300,300,300,300",
+    0,
+    "Salt: warm throughout",
+  )
+}
+
+test "losing just the last line counts as lost output" with Stdout, Console = FakeStdout.new() {
+  Stdout.write_unbuffered.answer_next(:done)
+  Stdout.write_unbuffered.answer_next(:failed(:full))
+  plan = Plan { ring: Ring { size: 3, tolerance: 3 }, ticks_per_round: 2, cold: 290 }
+  expect play(plan, [Readings { values: [300, 300, 300] }]) fails io.Error { reason: :full, .. }
 }

@@ -6,6 +6,7 @@ import ./explanations { Explanation }
 import ./node { Node }
 import ./ring { Ring, Sensor }
 import ./simulation { Simulation }
+import ./summary { Salt }
 import ./watch { Watch }
 
 // What each node concludes at the end of the latest round. Nodes that say the same share a table.
@@ -107,6 +108,27 @@ fn alarm_words(sensor: Sensor, watch: Watch, evidence: Evidence, found: Diagnosi
     some(:unexplained) if reads_low => "cold"
     else => "not lifted"
   }
+}
+
+// The run's last line.
+pub fn describe_salt(salt: Salt) -> Text {
+  match salt {
+    :alarm(rounds) => "Salt: ALARM in {round_list(rounds)}\n"
+    :not_fully_watched(rounds) => "Salt: not fully watched in {round_list(rounds)}\n"
+    :warm => "Salt: warm throughout\n"
+  }
+}
+
+// Rounds already count from 1, and number_list takes positions from 0.
+fn round_list(rounds: [RoundNumber]) -> Text {
+  noun = if rounds.size == 1 { "round" } else { "rounds" }
+  "{noun} {number_list(rounds.map(round => round - 1))}"
+}
+
+test round_list {
+  [2]          => "round 2"
+  [1, 2]       => "rounds 1, 2"
+  [1, 2, 3, 5] => "rounds 1-3, 5"
 }
 
 // Lists each sensor once, in order, and shortens runs of three or more, as in "1-4, 6, 7".

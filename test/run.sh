@@ -15,6 +15,23 @@ readings=$(seq 157 | awk '{ print ($1 == 1) ? 400 : 565 }' | paste -sd, -)
 "$PROGRAM" --tolerance 3 "$readings" > out
 test "$(grep Round out)" = 'Round 1, nodes 1-157: explained by a fault in 1'
 
+# On that ring, every node holds its alarm through a round in which the cold sensor is down.
+warm=$(seq 157 | awk '{ print 565 }' | paste -sd, -)
+code=0
+"$PROGRAM" --tolerance 3 --cold 500 --down 1:41-80 "$readings" "$warm" "$warm" > out || code=$?
+test "$code" = 4
+grep -v -e '^sensor' -e '^ ' -e '^$' out > lines
+diff - lines <<END
+Round 1, nodes 1-157: explained by a fault in 1
+ALARM at 1: cold or faulty (400.00 in round 1)
+Round 2, node 1: down
+Round 2, nodes 2-157: no disagreement heard of
+ALARM at 1: not lifted (400.00 in round 1)
+Round 3, nodes 1-157: no disagreement heard of
+all warm
+Salt: ALARM in rounds 1, 2
+END
+
 code=0
 "$PROGRAM" --tolerance 3 565,565 2> err || code=$?
 test "$code" = 2
@@ -26,4 +43,9 @@ if [ -w /dev/full ]; then
   "$PROGRAM" --tolerance 3 565,565,565 > /dev/full 2> err || code=$?
   test "$code" = 3
   grep -q 'the output is incomplete' err
+
+  # Nor may an alarm's exit code hide that.
+  code=0
+  "$PROGRAM" --tolerance 3 --cold 290 240,240,240 > /dev/full 2> err || code=$?
+  test "$code" = 3
 fi
