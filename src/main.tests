@@ -3,9 +3,9 @@ import random
 import system { FakeStdout, Stdout }
 import server/scenarios { CommandResult, run_command }
 import ./lies { Lie }
-import ./model
-import ./printed { read_rounds }
-import ./runs { Run, random_run }
+import ./model { Had, Played }
+import ./printed { Watched, read_rounds, read_watched }
+import ./runs { Run, random_cold_run, random_run }
 
 fn with_tool(scene: fn()) { scenarios.run(main, autostart: false, scene) }
 
@@ -131,6 +131,7 @@ fn command_line(run: Run) -> Text {
   plan = run.plan
   var line = "-t {plan.ring.tolerance} --ticks {plan.ticks_per_round} --seed {plan.seed}"
   line.add(" --loss {plan.conditions.loss} --delay {plan.conditions.max_delay}")
+  if plan.cold is some(cold) { line.add(" --cold {cold}") }
   for outage in plan.outages {
     line.add(" --down {outage.sensor + 1}:{outage.first}-")
     if outage.last is some(last) { line.add("{last}") }
@@ -155,19 +156,22 @@ fn contradict(a: Lie, b: Lie) -> Bool {
     and (a.subject is none or b.subject is none or a.subject == b.subject)
 }
 
-test "on a perfect network, the command prints what a plain model of the ring says" (seed: Int)
-    with scenarios {
-  var rng = random.new(seed), run = random_run(edit rng)
+// The model can't follow a bad network or a two-faced liar's choices. Other tests have those.
+fn without_chance(take run: Run) -> Run {
   run.plan.conditions = Conditions {}
-
-  // The model can't follow a two-faced liar's choices. The next test has those.
   lies = run.plan.lies
   run.plan.lies = lies.filter(lie => not lies.any(other => contradict(lie, other)))
+  run
+}
 
+test "on a perfect network, the command prints what a plain model of the ring says" (seed: Int)
+    with scenarios {
+  var rng = random.new(seed)
+  run = without_chance(random_run(edit rng))
   with_tool(() => {
     ended = run_command(command_line(run))
     expect ended.exit_code == 0 and ended.stderr == ""
-    expect read_rounds(ended.stdout, run.plan.ring.size) == model.play(run.plan, run.rounds)
+    expect read_rounds(ended.stdout, run.plan.ring.size) == model.play(run.plan, run.rounds).views
   })
 }
 
@@ -505,4 +509,76 @@ test "losing just the last line counts as lost output" with Stdout, Console = Fa
   Stdout.write_unbuffered.answer_next(:failed(:full))
   plan = Plan { ring: Ring { size: 3, tolerance: 3 }, ticks_per_round: 2, cold: 290 }
   expect play(plan, [Readings { values: [300, 300, 300] }]) fails io.Error { reason: :full, .. }
+}
+
+fn run_watched(run: Run) -> Watched {
+  ended = run_command(command_line(run))
+  expect ended.stderr == ""
+  read_watched(ended.stdout, u8(ended.exit_code), run.plan.ring.size)
+}
+
+test "on a perfect network, the alarms and the exit code are the plain model's" (seed: Int)
+    with scenarios {
+  var rng = random.new(seed)
+  run = without_chance(random_cold_run(edit rng))
+  with_tool(() => {
+    expect run_watched(run)
+      == model.watch(290, run.plan.ring.size, model.play(run.plan, run.rounds))
+  })
+}
+
+// The readings that a node is known to have had by a round's end: its own, those in its table, and
+// those that its alarms show.
+fn known_to_have_had(run: Run, watched: Watched, at: Int, node: Size) -> List<Had> {
+  var had = List<Had>()
+  for sensor, reading in run.rounds[at] {
+    took_it = sensor == node and model.is_up(run.plan, node, at * run.plan.ticks_per_round + 1)
+    if took_it or model.row_of(sensor, watched.views[at][node])?.reading is not none {
+      had.push(Had { sensor, reading, round: at + 1 })
+    }
+  }
+
+  for alarm in watched.lookouts[at][node]?.alarms else [] {
+    expect alarm.reading == run.rounds[alarm.round - 1][alarm.sensor]
+    had.push(Had { sensor: alarm.sensor, reading: alarm.reading, round: alarm.round })
+  }
+
+  had
+}
+
+fn checked_on_a_bad_network(run: Run) -> Watched {
+  size = run.plan.ring.size
+  watched = run_watched(run)
+  had = List.filled_by(run.rounds.size, at => {
+    List.filled_by(size, node => known_to_have_had(run, watched, at, node))
+  })
+
+  expect watched == model.watch(290, size, Played { views: watched.views, had })
+
+  // Apart from any model, a low reading never ends with 0, and the option changes no table.
+  has_low = run.rounds.any(readings => readings.any(reading => reading < 290))
+  expect not (has_low and watched.ending.exit_code == 0)
+  plain = run_command(command_line(Run { ..run, plan: Plan { ..run.plan, cold: none } }))
+  expect read_rounds(plain.stdout, size) == watched.views
+  watched
+}
+
+test "on a bad network, an alarm is held until it's lifted, and no table changes" (seed: Int)
+    with scenarios {
+  var rng = random.new(seed)
+  run = random_cold_run(edit rng)
+  with_tool(() => { _ = checked_on_a_bad_network(run) })
+}
+
+test "the drawn cold runs reach every ending and every kind of alarm" with scenarios {
+  with_tool(() => {
+    var rng = random.new(1)
+    runs = List.filled_by(30, _ => checked_on_a_bad_network(random_cold_run(edit rng)))
+    expect Set.of(runs.map(run => run.ending.exit_code)).keys().sorted() == [0, 4, 5]
+    words = runs
+      .flat_map(run => run.lookouts.flat_map(round => round))
+      .flat_map(lookout => lookout?.alarms else [])
+      .map(alarm => alarm.words)
+    expect Set.of(words).keys().sorted() == ["cold", "cold or faulty", "not lifted"]
+  })
 }

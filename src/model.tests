@@ -1,7 +1,7 @@
 // A slow, plain version of the rules in NOTES.md, for tests to compare with. It calls none of the
 // program's own functions, and has to stay that way, or one slip would change both.
 import ./evidence { Outcome, Verdict }
-import ./printed { Row, View }
+import ./printed { Alarm, Ending, Lookout, Row, View, Watched }
 import ./ring { Celsius, Sensor }
 import ./simulation { Plan }
 
@@ -71,13 +71,20 @@ fn opponents(sensor: Sensor, size: Size, known: Knowledge) -> List<Sensor> {
   found
 }
 
+// A reading that a node took or heard, and the round that it's from.
+pub data Had { sensor: Sensor, reading: Celsius, round: Int }
+
+// For each round and each node, its table, and the readings that it had during that round.
+pub data Played { views: List<List<View>>, had: List<List<List<Had>>> }
+
 // What each node should print in each round, on a network that loses and delays nothing. No test
 // may have lies of both kinds, so that nothing is left to chance.
-pub fn play(plan: Plan, rounds: [List<Celsius>]) -> List<List<View>> {
+pub fn play(plan: Plan, rounds: [List<Celsius>]) -> Played {
   size = plan.ring.size
   var nodes = List.filled(size, nothing_of(0)), saved = List.filled(size, nothing_of(0))
-  var views = List<List<View>>(), tick = 0
+  var views = List<List<View>>(), had = List<List<List<Had>>>(), tick = 0
   for at, readings in rounds {
+    had.push(List.filled(size, List<Had>()))
     for step in 0..plan.ticks_per_round {
       tick += 1
       for sensor in 0..size {
@@ -87,6 +94,15 @@ pub fn play(plan: Plan, rounds: [List<Celsius>]) -> List<List<View>> {
           saved[sensor] = nothing_of(at + 1)
           saved[sensor].readings[sensor] = readings[sensor]
           nodes[sensor] = saved[sensor]
+          had[at][sensor].push(Had { sensor, reading: readings[sensor], round: at + 1 })
+        }
+      }
+
+      for node in 0..size {
+        for message in messages_to(plan, node, tick, nodes) {
+          for sensor, reading in message.readings {
+            had[at][node].push(Had { sensor, reading, round: message.round })
+          }
         }
       }
 
@@ -98,12 +114,12 @@ pub fn play(plan: Plan, rounds: [List<Celsius>]) -> List<List<View>> {
     }))
   }
 
-  views
+  Played { views, had }
 }
 
 fn nothing_of(round: Size) -> Knowledge { Knowledge { round, readings: Map(), verdicts: Set() } }
 
-fn is_up(plan: Plan, sensor: Sensor, tick: Int) -> Bool {
+pub fn is_up(plan: Plan, sensor: Sensor, tick: Int) -> Bool {
   plan.outages.all(outage => {
     outage.sensor != sensor or tick < outage.first or (outage.last is some(last) and tick > last)
   })
@@ -113,12 +129,16 @@ fn neighbors(size: Size, sensor: Sensor) -> List<Sensor> {
   [-2, -1, 1, 2].map(step => (sensor + step + size) % size)
 }
 
+fn messages_to(plan: Plan, sensor: Sensor, tick: Int, nodes: [Knowledge]) -> List<Knowledge> {
+  neighbors(plan.ring.size, sensor)
+    .filter(other => is_up(plan, sensor, tick) and is_up(plan, other, tick))
+    .map(other => told(plan, other, nodes[other]))
+}
+
 // A node pools what it and its neighbors know of the latest round among them, and then judges.
 fn after_gossip(plan: Plan, sensor: Sensor, tick: Int, nodes: [Knowledge]) -> Knowledge {
   if not is_up(plan, sensor, tick) { return nodes[sensor] }
-  around = neighbors(plan.ring.size, sensor)
-  var sources =
-    around.filter(other => is_up(plan, other, tick)).map(other => told(plan, other, nodes[other]))
+  var sources = messages_to(plan, sensor, tick, nodes)
   sources.push(nodes[sensor])
 
   round = sources.map(source => source.round).max() else panic("a node is its own source")
@@ -128,7 +148,7 @@ fn after_gossip(plan: Plan, sensor: Sensor, tick: Int, nodes: [Knowledge]) -> Kn
     known.verdicts.add_all(source.verdicts)
   }
 
-  for subject in around {
+  for subject in neighbors(plan.ring.size, sensor) {
     if known.readings.get(sensor) is some(own) and known.readings.get(subject) is some(theirs) {
       outcome: Outcome = if (own - theirs).abs() > plan.ring.tolerance {
         :disagrees
@@ -153,4 +173,75 @@ fn told(plan: Plan, judge: Sensor, take known: Knowledge) -> Knowledge {
   }
 
   known
+}
+
+// What a run should print with this limit for cold salt.
+pub fn watch(cold: Celsius, size: Size, played: Played) -> Watched {
+  var raised = List.filled(size, List<Had>()), lookouts = List<List<Lookout?>>()
+  var alarmed = List<Int>(), unwatched = List<Int>()
+  for at, views in played.views {
+    for node in 0..size {
+      for had in played.had[at][node] {
+        was_warm_since = played.views[min(had.round, at)..at].any(
+          earlier => is_warm(had.sensor, cold, earlier[node])
+        )
+
+        if had.reading < cold and not was_warm_since { raised[node].push(had) }
+      }
+
+      raised[node].retain(low => not is_warm(low.sensor, cold, views[node]))
+    }
+
+    shown = List.filled_by(size, node => lookout(cold, size, raised[node], views[node]))
+    lookouts.push(shown)
+    if shown.any(lines => lines is some(said) and said.alarms.size > 0) { alarmed.push(at + 1) }
+    for sensor in 0..size {
+      if not views.any(view => is_warm(sensor, cold, view)) { unwatched.push_unique(at + 1) }
+    }
+  }
+
+  ending = if alarmed.size > 0 {
+    Ending { words: "ALARM", rounds: alarmed, exit_code: 4 }
+  } else if unwatched.size > 0 {
+    Ending { words: "not fully watched", rounds: unwatched, exit_code: 5 }
+  } else {
+    Ending { words: "warm throughout", rounds: [], exit_code: 0 }
+  }
+
+  Watched { views: played.views, lookouts, ending }
+}
+
+pub fn row_of(sensor: Sensor, view: View) -> Row? {
+  if view is :explained(_, rows) | :unexplained(rows) { rows[sensor] } else { none }
+}
+
+fn is_warm(sensor: Sensor, cold: Celsius, view: View) -> Bool {
+  row_of(sensor, view) is some(row)
+    and row.standing == "cleared"
+    and row.reading is some(reading)
+    and reading >= cold
+}
+
+fn lookout(cold: Celsius, size: Size, raised: [Had], view: View) -> Lookout? {
+  if view == :down { return none }
+  var said = Lookout {}
+  for sensor in 0..size {
+    if raised.filter(low => low.sensor == sensor).max_by(low => low.round) is some(low) {
+      words = alarm_words(cold, row_of(sensor, view))
+      said.alarms.push(Alarm { sensor, words, reading: low.reading, round: low.round })
+    } else if not is_warm(sensor, cold, view) {
+      said.unwatched.push(sensor)
+    }
+  }
+
+  said
+}
+
+fn alarm_words(cold: Celsius, shown: Row?) -> Text {
+  if shown is some(row) and row.reading is some(reading) and reading < cold {
+    if row.standing == "cleared" or row.standing == "-" { return "cold" }
+    if row.standing == "faulty" or row.standing == "undecided" { return "cold or faulty" }
+  }
+
+  "not lifted"
 }

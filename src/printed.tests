@@ -8,7 +8,12 @@ pub type View = down | missed | unexplained(List<Row>) | explained(List<List<Sen
 
 // Returns each node's view, for each round. It expects every node to be listed once in each.
 pub fn read_rounds(output: Str, size: Size) -> List<List<View>> {
-  var rounds = List<Map<Sensor, View>>()
+  read_sections(output, size).map(round => round.map(lines => read_view(lines[0], lines[1..])))
+}
+
+// Returns each node's headline and the lines below it, for each round.
+fn read_sections(output: Str, size: Size) -> List<List<List<Text>>> {
+  var rounds = List<Map<Sensor, List<Text>>>()
   for section in output.trim_suffix("\n\n").split_text("\n\n") {
     lines = section.lines()
     (heading, some(headline)) = lines[0].cut_text(": ") else panic("no headline: {section}")
@@ -21,7 +26,7 @@ pub fn read_rounds(output: Str, size: Size) -> List<List<View>> {
     edit views = rounds[rounds.size - 1]
     for node in read_sensors(nodes.trim_prefix("s")) {
       expect not views.has(node)
-      views[node] = read_view(headline, lines[1..])
+      views[node] = ([headline] + lines[1..]).map(line => "{line}")
     }
   }
 
@@ -29,7 +34,7 @@ pub fn read_rounds(output: Str, size: Size) -> List<List<View>> {
   rounds.map(views => List.filled_by(size, node => views[node]))
 }
 
-fn read_view(headline: Str, table: [Str]) -> View {
+fn read_view(headline: Str, table: [Text]) -> View {
   if table.is_empty() and headline == "down" { return :down }
   if table.is_empty() and headline == "missed this round" { return :missed }
 
@@ -40,6 +45,67 @@ fn read_view(headline: Str, table: [Str]) -> View {
 
   choices = headline.strip_prefix("explained by ") else panic("unknown headline: {headline}")
   :explained(choices.split_text(", or ").map(choice => read_choice(choice)).sorted(), rows)
+}
+
+pub data Alarm { sensor: Sensor, words: Text, reading: Celsius, round: Int }
+
+// What one node says of the salt. With both lists empty, it's "all warm".
+pub data Lookout { alarms: List<Alarm> = [], unwatched: List<Sensor> = [] }
+
+// The last line, as in "ALARM" and its rounds, which count from 1, and the exit code.
+pub data Ending { words: Text, rounds: List<Int>, exit_code: u8 }
+
+// The output of a run with --cold. A node that's down has no lookout.
+pub data Watched { views: List<List<View>>, lookouts: List<List<Lookout?>>, ending: Ending }
+
+pub fn read_watched(output: Str, exit_code: u8, size: Size) -> Watched {
+  (tables, some(last_line)) = output.cut_text("Salt: ") else panic("no last line: {output}")
+  rounds = read_sections(tables, size)
+  Watched {
+    views: rounds.map(
+      round => round.map(lines => read_view(lines[0], lines[1..table_end(lines, size)]))
+    ),
+    lookouts: rounds.map(
+      round => round.map(lines => read_lookout(lines[table_end(lines, size)..]))
+    ),
+    ending: read_ending(last_line, exit_code),
+  }
+}
+
+fn table_end(lines: [Text], size: Size) -> Int {
+  if lines[0] == "down" or lines[0] == "missed this round" { 1 } else { size + 2 }
+}
+
+fn read_lookout(lines: [Text]) -> Lookout? {
+  last = try lines.last()
+  if lines.size == 1 and last == "all warm" { return Lookout {} }
+  unwatched = last.strip_prefix("unwatched: ")
+    else return Lookout { alarms: lines.map(line => read_alarm(line)) }
+
+  Lookout {
+    alarms: lines[..lines.size - 1].map(line => read_alarm(line)),
+    unwatched: read_sensors(unwatched),
+  }
+}
+
+fn read_alarm(line: Str) -> Alarm {
+  (place, some(rest)) = line.cut_text(": ") else panic("not an alarm: {line}")
+  (words, some(low)) = rest.cut_text(" (") else panic("no reading: {line}")
+  (reading, some(round)) = low.cut_text(" in round ") else panic("no round: {line}")
+  Alarm {
+    sensor: read_sensor(place.trim_prefix("ALARM at ")),
+    words,
+    reading: Celsius.read(reading) else panic("not a reading: {line}"),
+    round: round.trim_suffix(")").to_int() else panic("not a round: {line}"),
+  }
+}
+
+fn read_ending(line: Str, exit_code: u8) -> Ending {
+  (words, rest) = line.trim_suffix("\n").cut_text(" in round")
+  list = rest else return Ending { words, rounds: [], exit_code }
+  rounds = read_sensors(list.trim_prefix("s")).map(at => at + 1)
+  expect list.starts_with("s") == (rounds.size > 1)
+  Ending { words, rounds, exit_code }
 }
 
 fn read_choice(text: Str) -> List<Sensor> {

@@ -65,3 +65,31 @@ pub fn random_run(edit rng: random.Rng) -> Run {
 
   Run { plan, rounds }
 }
+
+// Five rounds of salt that's near the limit of 290. Some runs are calm, so that they can end warm.
+pub fn random_cold_run(edit rng: random.Rng) -> Run {
+  var plan = Plan { ..random_run(edit rng).plan, cold: 290 }
+  size = plan.ring.size
+  plan.outages += random_outages(plan.ring, 5 * plan.ticks_per_round, edit rng)
+  plan.conditions.max_delay = rng.between(1, 3 * plan.ticks_per_round)
+  is_calm = rng.chance(0.15)
+  if is_calm {
+    plan = Plan { ring: plan.ring, ticks_per_round: 4, cold: 290 }
+  }
+
+  // A round's readings differ from any other round's in their hundredths.
+  cold_share = if rng.chance(0.3) { 0.0 } else { 0.5 }
+  var rounds = List<List<Celsius>>()
+  for at in 0..5 {
+    var readings = List.filled(size, Celsius.units(290_00 + at))
+    if rng.chance(cold_share) {
+      for sensor in rng.sample(plan.ring.sensors(), rng.between(1, 3)) {
+        readings[sensor] = Celsius.units(290_00 + at + rng.between(-5, 2) * 75)
+      }
+    }
+
+    rounds.push(readings)
+  }
+
+  Run { plan, rounds }
+}
