@@ -39,6 +39,8 @@ Options is cli.Cli {
 }
 
 fn make_plan(options: Options) -> Plan {
+  claim if succeeds { result.cold == options.cold }
+
   size = options.rounds[0].values.size
   if size < 3 { fail cli.invalid(program, "a ring needs at least 3 sensors") }
   if options.rounds.any(readings => readings.values.size != size) {
@@ -71,10 +73,24 @@ fn make_plan(options: Options) -> Plan {
   }
 }
 
+spec fn has_none_below(cold: Celsius, readings: Readings) -> Bool {
+  every reading in readings.values { reading >= cold }
+}
+
 // Prints the run, and returns the exit code.
 fn play(plan: Plan, rounds: [Readings]) -> u8 {
+  // With a limit for cold salt, exit code 0 means that no reading in any round was low.
+  claim if succeeds and result == 0 and plan.cold is some(cold) {
+    every readings in rounds { has_none_below(cold, readings) }
+  }
+
   var simulation = Simulation(plan), summary = Summary()
-  for readings in rounds {
+  for at, readings in rounds {
+    invariant simulation.plan == plan
+    invariant if summary.unwatched.is_empty() and plan.cold is some(cold) {
+      every earlier in rounds[..at] { has_none_below(cold, earlier) }
+    }
+
     simulation.run_round(readings.values)
     summary.add_round(simulation)
     io.write_stdout(report.describe_round(simulation))

@@ -2,7 +2,7 @@
 // it says when to measure and when a round ends, hands it messages, and keeps sending its
 // `evidence` to its `neighbors`. Since every message has all that its sender knows of the round,
 // any later one makes up for one that's lost.
-import ./diagnosis { diagnose }
+import ./diagnosis { can_be_cleared, diagnose, must_be_faulty }
 import ./evidence { Evidence, RoundNumber, Verdict }
 import ./ring { Celsius, Ring, Sensor }
 import ./safety { World, is_truthful }
@@ -52,6 +52,40 @@ pub type Node {
     last.round == @evidence.round and @evidence.readings.has(@sensor)
   }
 
+  // No low reading that it has taken, or that's in its table, has escaped its watch.
+  claim if @watch is some(watch) { watch.has_heard(@evidence) }
+  claim has_noted(@watch, @sensor, @saved)
+
+pub spec fn has_noted(watch: Watch?, sensor: Sensor, saved: Measurement?) -> Bool {
+  if watch is some(kept) and saved is some(last) and last.reading < kept.cold {
+    kept.has_low(sensor, last.round)
+  } else {
+    true
+  }
+}
+
+// It has forgotten no low reading, and has found nobody warm since.
+pub spec fn Node.keeps_watch(self, earlier: Node) -> Bool {
+  if earlier.watch is some(before) {
+    @watch is some(watch)
+      and watch.remembers(before)
+      and identical(watch.warm_rounds, before.warm_rounds)
+  } else {
+    @watch is none
+  }
+}
+
+// Its table for the round has the sensor cleared, with a reading that isn't low.
+pub spec fn Node.finds_warm(self, sensor: Sensor, round: RoundNumber) -> Bool {
+  @evidence.round == round
+    and sensor < @ring.size
+    and can_be_cleared(sensor, @ring, @evidence)
+    and not must_be_faulty(sensor, @ring, @evidence)
+    and @evidence.readings.get(sensor) is some(reading)
+    and @watch is some(watch)
+    and reading >= watch.cold
+}
+
 // All that it knows is truthful, and so is all that it would know after a restart.
 pub spec fn Node.holds_truth(self, world: World) -> Bool {
   is_truthful(@evidence, world)
@@ -66,7 +100,10 @@ pub fn Node.new(
   saved: Measurement? = none,
   take watch: Watch? = none,
 ) -> Node {
+  proved require has_noted(watch, sensor, saved)
+
   claim result.ring == ring and result.sensor == sensor and result.saved == saved
+  claim identical(result.watch, watch)
   claim if saved is some(last) {
     result.evidence.round == last.round and result.evidence.readings.get(sensor) == last.reading
   }
@@ -97,6 +134,7 @@ pub fn Node.measure(edit self, measurement: Measurement) {
   }
 
   claim @ring == old @ring and @sensor == old @sensor
+  claim @keeps_watch(old self)
   claim if @evidence.round == old @evidence.round { @evidence.covers(old @evidence) }
   claim every world: World {
     if world.ring == @ring
@@ -121,6 +159,10 @@ pub fn Node.receive(edit self, message: Evidence) {
   claim if @evidence.round == old @evidence.round { @evidence.covers(old @evidence) }
   claim if @evidence.round == message.round { @evidence.covers(message) }
 
+  // It notes the message's low readings, even if it's from an earlier round.
+  claim @keeps_watch(old self)
+  claim if @watch is some(watch) { watch.has_heard(message) }
+
   // It adds no verdicts but its own.
   claim every verdict in @evidence.verdicts {
     verdict.judge == @sensor
@@ -143,9 +185,25 @@ pub fn Node.receive(edit self, message: Evidence) {
   }
 }
 
+// Its watch has changed only in noting the sensors that it finds warm in this round.
+pub spec fn Node.has_found_warm(self, earlier: Node, round: RoundNumber) -> Bool {
+  if earlier.watch is some(before) {
+    @watch is some(watch)
+      and watch.cold == before.cold
+      and identical(watch.lows, before.lows)
+      and every sensor: Sensor {
+        watch.warm_rounds.get(sensor)
+          == if @finds_warm(sensor, round) { round } else { before.warm_rounds.get(sensor) }
+      }
+  } else {
+    @watch is none
+  }
+}
+
 // A node that missed the round has no table for it, and so finds nobody warm.
 pub fn Node.end_round(edit self, round: RoundNumber) {
   claim identical(self, Node { ..old self, watch: @watch })
+  claim @has_found_warm(old self, round)
 
   if @evidence.round == round and edit @watch is some(watch) {
     watch.find_warm(@evidence, diagnose(@ring, @evidence))

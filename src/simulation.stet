@@ -48,6 +48,13 @@ pub type Simulation {
   claim @nodes.size == @plan.ring.size
   claim every at, node in @nodes { node.sensor == at and node.ring == @plan.ring }
   claim every node in @nodes { (node.saved?.round else 0) <= @round }
+  claim every node in @nodes { node.watch?.cold == @plan.cold }
+  claim every node in @nodes {
+    if node.watch is some(watch) {
+      every _, round in watch.warm_rounds { round <= @round }
+    }
+  }
+
   claim every world: World {
     if @could_be(world) {
       @network.carries_truth(world) and every node in @nodes { node.holds_truth(world) }
@@ -105,7 +112,50 @@ pub fn Simulation.run_round(edit self, readings: [Celsius]) {
         and world.readings == readings
         and is_within_design(world) {
       every node in @nodes {
-        if node.evidence.round == @round { is_harmless(diagnose(node.ring, node.evidence), world) }
+        if diagnose(node.ring, node.evidence) returns found {
+          if node.evidence.round == @round { is_harmless(found, world) }
+        }
+      }
+    }
+  }
+
+  // A node finds a sensor warm exactly if it's up, and its table says so.
+  claim every node in @nodes {
+    if node.watch is some(watch) {
+      every sensor: Sensor {
+        watch.is_warm(sensor, @round)
+          == (not @is_down(node.sensor) and node.finds_warm(sensor, @round))
+      }
+    }
+  }
+
+  // Whatever the sensors say of each other, one that was given a low reading is never found warm.
+  claim every node in @nodes {
+    if node.watch is some(watch) {
+      every sensor, reading in readings {
+        if watch.is_warm(sensor, @round) { reading >= watch.cold }
+      }
+    }
+  }
+
+  // No silence, lie or restart ends an alarm. Only finding the sensor warm does.
+  claim every at, node in @nodes {
+    if (old @nodes)[at].watch is some(before) {
+      node.watch is some(watch) and every sensor: Sensor {
+        if before.alarm(sensor) is some(low) and not watch.is_warm(sensor, @round) {
+          watch.alarm(sensor) is some(held) and held.round >= low.round
+        }
+      }
+    }
+  }
+
+  // A node has an alarm for each low reading of this round that it took, or has in its table.
+  claim every node in @nodes {
+    if node.watch is some(watch) {
+      every sensor, reading in readings {
+        took_it = sensor == node.sensor and not @plan.is_down(sensor, old @tick + 1)
+        shows_it = node.evidence.round == @round and node.evidence.readings.has(sensor)
+        if reading < watch.cold and (took_it or shows_it) { watch.alarm(sensor) is not none }
       }
     }
   }
@@ -114,6 +164,7 @@ pub fn Simulation.run_round(edit self, readings: [Celsius]) {
   @shown = proof_only(readings)
   for step in 0..@plan.ticks_per_round {
     invariant @tick == old @tick + step
+    invariant every at, node in @nodes { node.keeps_watch((old @nodes)[at]) }
     invariant every sensor, node in @nodes {
       node.saved
         == if step == 0 or @plan.is_down(sensor, old @tick + 1) {
@@ -142,12 +193,16 @@ pub fn Simulation.run_round(edit self, readings: [Celsius]) {
   prove every world: World {
     if @could_be(world) and world.round == @round and is_within_design(world) {
       every node in @nodes {
-        if node.evidence.round == @round { is_harmless(diagnose(node.ring, node.evidence), world) }
+        if diagnose(node.ring, node.evidence) returns found {
+          if node.evidence.round == @round { is_harmless(found, world) }
+        }
       }
     }
   } by {
     prove every node in @nodes {
-      if node.evidence.round == @round { is_harmless(diagnose(node.ring, node.evidence), world) }
+      if diagnose(node.ring, node.evidence) returns found {
+        if node.evidence.round == @round { is_harmless(found, world) }
+      }
     } by {
       a_diagnosis_does_no_harm(node.evidence, world)
     }
@@ -158,6 +213,7 @@ pub fn Simulation.is_down(self, sensor: Sensor) -> Bool { @plan.is_down(sensor, 
 
 // A node that's down waits as it will restart, with only what it had saved.
 fn Simulation.cut_power(edit self) {
+  claim every at, node in @nodes { node.keeps_watch((old @nodes)[at]) }
   claim every sensor, node in @nodes { node.saved == (old @nodes)[sensor].saved }
 
   for edit node in @nodes {
@@ -171,6 +227,7 @@ fn Simulation.measure(edit self, readings: [Celsius]) {
   proved require readings == @shown, readings.size == @nodes.size
   proved require every node in @nodes { (node.saved?.round else 0) < @round }
 
+  claim every at, node in @nodes { node.keeps_watch((old @nodes)[at]) }
   claim every sensor, node in @nodes {
     node.saved
       == if @plan.is_down(sensor, @tick) {
@@ -187,6 +244,7 @@ fn Simulation.measure(edit self, readings: [Celsius]) {
 }
 
 fn Simulation.gossip(edit self) {
+  claim every at, node in @nodes { node.keeps_watch((old @nodes)[at]) }
   claim every sensor, node in @nodes { node.saved == (old @nodes)[sensor].saved }
 
   // Each message is from a neighbor that's up, and is bent only as the plan says.
@@ -215,6 +273,13 @@ fn Simulation.gossip(edit self) {
 
 fn Simulation.end_round(edit self) {
   claim every sensor, node in @nodes { node.saved == (old @nodes)[sensor].saved }
+  claim every at, node in @nodes {
+    if @is_down(at) {
+      identical(node, (old @nodes)[at])
+    } else {
+      node.has_found_warm((old @nodes)[at], @round)
+    }
+  }
 
   for edit node in @nodes {
     if not @plan.is_down(node.sensor, @tick) { node.end_round(@round) }

@@ -23,6 +23,15 @@ pub fn Summary.new() -> Summary { Summary {} }
 
 // Takes in the round that has just ended.
 pub fn Summary.add_round(edit self, simulation: Simulation) {
+  // A round passes as watched only if some node found each sensor warm.
+  claim if @unwatched.is_empty() {
+    (old @unwatched).is_empty() and every sensor in 0..simulation.plan.ring.size {
+      any node in simulation.nodes {
+        node.watch is some(watch) and watch.warm_rounds.get(sensor) == simulation.round
+      }
+    }
+  }
+
   sensors = simulation.plan.ring.sensors()
   if sensors.any(sensor => is_alarm_shown(sensor, simulation)) { @alarmed.push(simulation.round) }
   if not sensors.all(sensor => is_found_warm(sensor, simulation)) {
