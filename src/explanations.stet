@@ -101,6 +101,7 @@ pub fn smallest(ring: Ring, evidence: Evidence) -> List<Explanation> {
     singles.has(:one(only)) == is_allowed(:one(only), ring, evidence)
   }
 
+  // An explanation has a sensor to spare only if it still fits with one fewer.
   prove every explanation in fitting {
     has_none_to_spare(explanation, ring, evidence) == match explanation {
       :nobody => true

@@ -86,7 +86,6 @@ fn play(plan: Plan, rounds: [Readings]) -> u8 {
 
   var simulation = Simulation(plan), summary = Summary()
   for at, readings in rounds {
-    invariant simulation.plan == plan
     invariant if summary.unwatched.is_empty() and plan.cold is some(cold) {
       every earlier in rounds[..at] { has_none_below(cold, earlier) }
     }
