@@ -11,7 +11,8 @@ sensor as:
 
 If no explanation fits, the node reports an unexplained disagreement. It always shows all the
 readings that have reached it, because **a real cold spot looks just like a fault if only one or two
-sensors report it,** even a wide one whose other sensors are down or stuck. NOTES.md has the exact
+sensors report it,** even a wide one whose other sensors are down or stuck. With `--cold`, each node
+also raises an alarm for any low reading, whatever that sensor's standing. NOTES.md has the exact
 rules.
 
 ## Running it
@@ -40,24 +41,68 @@ A healthy round, and then a cold patch that no two faults explain, on a slow net
 | Option | Meaning |
 |-|-|
 | `-t`, `--tolerance DEGREES` | How far apart two readings may be, and still agree. Required |
+| `--cold DEGREES` | Raise an alarm for a reading below this. See below |
 | `--ticks N` | How long a round lasts, 40 by default. In a tick, each node sends all that it knows to its neighbors |
 | `--loss PERCENT`, `--delay TICKS` | The share of messages that's lost, and the longest that one takes |
 | `--down 4:10-20` | Node 4 has no power for ticks 10 to 20, and then restarts. Also `4:10`, `4:10-` and `4`. Ticks count from 1 through the whole run, so round 2 begins at tick 41 by default |
 | `--accuse 3:4`, `--vouch 3:4` | Sensor 3 always says that it disagrees, or agrees, with sensor 4. `3` alone means all its neighbors. Given both, it picks one for each message |
 | `--seed N` | Picks the random events. The same command always prints the same |
 
-It exits with 0 whatever the diagnosis, with 2 for a wrong argument, and with 3 if the diagnosis
-couldn't be written.
+It exits with 2 for a wrong argument, and with 3 if the diagnosis couldn't be written. Otherwise,
+without `--cold`, it exits with 0 whatever the diagnosis.
 
 Neighbors take a tick to swap readings, and their verdicts then travel two sensors a tick at best.
 So a ring of over 157, or a bad network, needs more `--ticks`. Two dead nodes side by side make
 reports go the long way round, which takes up to twice as long. A round with 100 sensors takes under
-a second, one with 300 up to 15 seconds, and one with 500 up to about 100.
+a second, one with 300 up to 15 seconds, and one with 500 up to about 100. `--cold` can make that
+about twice as long.
+
+## Cold salt
+With `--cold DEGREES`, a reading below that is **low**. A node raises an alarm as soon as it takes or
+hears one, even late. It holds the alarm, through restarts too, until it finds that sensor **warm**
+at the end of a later round: cleared in its table, with a reading that isn't low.
+
+    $ tmp/main -t 3 --cold 290 --down 5 300,300,250,300,300
+    Round 1, nodes 1-4: explained by a fault in 3
+    sensor  reading  standing   in dispute with
+         1   300.00  cleared    3
+         2   300.00  cleared    3
+         3   250.00  faulty     1, 2, 4
+         4   300.00  cleared    3
+         5  missing  undecided
+    ALARM at 3: cold or faulty (250.00 in round 1)
+    unwatched: 5
+
+    Round 1, node 5: down
+
+    Salt: ALARM in round 1
+
+| Below a table | Meaning |
+|-|-|
+| `ALARM at 3: cold` | The table shows a low reading, and the sensor is cleared or the round is unexplained |
+| `ALARM at 3: cold or faulty` | The table shows a low reading, and the sensor is faulty or undecided |
+| `ALARM at 3: not lifted` | The low reading is from an earlier round, or a restart wiped it from the table |
+| `unwatched: 5` | These sensors are neither warm nor under an alarm |
+| `all warm` | There's no alarm, and nothing is unwatched |
+
+The run ends with the first of these lines that applies:
+
+| Line | When | Exit code |
+|-|-|-|
+| `Salt: ALARM in rounds 1-3` | An alarm was printed in those rounds | 4 |
+| `Salt: not fully watched in round 2` | In those rounds, some sensor was found warm by no node | 5 |
+| `Salt: warm throughout` | Otherwise | 0 |
+
+The alarms have two limits:
+- **A sensor that's stuck at a normal reading can pass for warm,** and so can lift its own alarm.
+  Exit code 0 says that no reading was low, and not that no salt was cold.
+- **A node that never heard a low reading has no alarm for it,** since nodes don't pass alarms on.
+  If no alarm is printed at all, a low reading still ends the run with 5.
 
 ## The code
-Each node's rules are in src/node.stet, which uses `ring`, `evidence`, `explanations` and
-`diagnosis`. `network`, `lies` and `simulation` play the world around it, and `main`, `arguments`
-and `report` are the command. `safety` and `detection` hold proofs, and never run.
+Each node's rules are in src/node.stet, which uses `ring`, `evidence`, `explanations`, `diagnosis`
+and `watch`. `network`, `lies` and `simulation` play the world around it, and `main`, `arguments`,
+`report` and `summary` are the command. `safety` and `detection` hold proofs, and never run.
 
 ## What's proved, and what's tested
 The proofs hold for rings of any size. They're about what a call returns, and don't rule out a crash.
@@ -94,14 +139,26 @@ Proved on the same suppositions, in a ring of five or more, **once the reports h
 - It calls a faulty sensor faulty if that reads outside the tolerance of all its sound neighbors,
   whatever the faulty ones say. If every faulty sensor is like that, it clears all the rest.
 
+Proved with `--cold`, however many instruments are faulty, and whatever is lost, late or restarted:
+- A node notes every low reading that it takes or receives, of any round, and keeps the latest
+  round's for each sensor. It has an alarm on a sensor exactly when it keeps such a reading, and
+  hasn't found the sensor warm in a later round.
+- A node finds a sensor warm exactly when it's up at the round's end, and its diagnosis of that
+  round clears the sensor, with a reading that isn't low.
+- An alarm that a node has at one round's end is still there at the next, unless it finds that
+  sensor warm then. Printing the alarms is only tested.
+- If the rounds are played and give exit code 0, no reading in any of them was low.
+
 Only tested:
 - That the reports do get through, and how soon. A network that delivered nothing would meet every
   claim above. A node that's down at a round's first tick has no reading or true verdicts to report.
 - The rates of loss and delay, which ticks an outage covers, that a node that's down hears nothing
   and forgets the gossip, and that a liar does tell its lies.
-- The command line, the exit codes, and that what's printed for a node is its own diagnosis, with
-  its readings even when nothing fits. On drawn runs, the output is read back and compared with a
-  plain model of the rules (src/model.tests). On a perfect network, that model plays the whole run
-  by itself.
+- That `--cold` changes no table, that an alarm shows a reading which was really given, and that a
+  healthy run does end with 0.
+- The command line, the other exit codes, the alarm lines and the last line, and that what's printed
+  for a node is its own diagnosis, with its readings even when nothing fits. On drawn runs, the
+  output is read back and compared with a plain model of the rules (src/model.tests). On a perfect
+  network, that model plays the whole run by itself.
 
 Checked at run time: a round has one reading for each node, and no sensor judges itself.
