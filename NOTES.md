@@ -1,7 +1,10 @@
 # Notes
 
 ## Open questions
-None. The owner has settled the eight that stood here, and the answers are among the rules below.
+- Should `--brief` shorten the table of an unexplained round? Its sensors are neither faulty nor
+  undecided, so the ticket's words would fold those in no dispute into the quiet line. That would
+  hide readings, against rule 4 and SPEC.md's "all readings shown", and the middle of a wide cold
+  spot is in no dispute. So that table is printed whole.
 
 ## Rules that must always hold
 Rules 2, 3 and 7 suppose that sound neighbors read within the tolerance of each other. That isn't so
@@ -22,6 +25,10 @@ at a real cold spot, which is what the alarms are for.
    it otherwise.
 9. With `--cold`, exit code 0 means that no reading in any round was low.
 10. `--cold` changes no node's headline, readings, standings or disputes, for the same seed.
+11. `--brief` changes no headline, no line from `--cold` and no exit code, for the same seed, and the
+    same nodes share a table. Without it, no row is left out.
+12. With `--brief`, every sensor appears once under each headline that has a table without it: in
+    its row, or in the quiet line.
 
 ## Other rules
 The diagnosis:
@@ -64,3 +71,9 @@ Alarms, with `--cold`:
 - The run ends with 4 if any alarm was printed, or else with 5 if in some round a sensor was found
   warm by no node. So a low reading that no node lived to print gives 5, and one node that finds a
   sensor warm is enough, though others list it as unwatched.
+
+Short tables, with `--brief`:
+- A row is left out only if its sensor is cleared and in no dispute. An unexplained round clears
+  nobody, so it keeps every row.
+- A low reading doesn't keep a row. It counts in the quiet line's range, and `--cold` gives its alarm.
+- Where these rules speak of a node's table, they mean the whole one, before it's shortened.
