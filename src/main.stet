@@ -3,7 +3,7 @@ import cli
 import io
 import ./arguments { Down, Readings, Tests }
 import ./network { Conditions, Percent, Ticks }
-import ./report
+import ./report { Detail }
 import ./ring { Celsius, Ring, Tolerance }
 import ./simulation { Plan, Simulation }
 import ./summary { Summary }
@@ -18,6 +18,7 @@ data Options {
   rounds: Rounds,        // for each round, what sensors 1, 2, 3... read, as in 565,566.5,564
   tolerance: Tolerance,  // how far apart two neighbors' readings may be, and still agree
   cold: Celsius?,        // raise an alarm for a reading below this
+  brief: Bool,           // put the sensors that are cleared and in no dispute on one line
   ticks: Ticks = 40,     // how long a round lasts; each node gossips once in a tick
   loss: Percent = 0,     // the share of messages that the network loses
   delay: Ticks = 1,      // the longest that a message takes
@@ -78,7 +79,7 @@ spec fn has_none_below(cold: Celsius, readings: Readings) -> Bool {
 }
 
 // Prints the run, and returns the exit code.
-fn play(plan: Plan, rounds: [Readings]) -> u8 {
+fn play(plan: Plan, rounds: [Readings], detail: Detail) -> u8 {
   // With a limit for cold salt, exit code 0 means that no reading in any round was low.
   claim if succeeds and result == 0 and plan.cold is some(cold) {
     every readings in rounds { has_none_below(cold, readings) }
@@ -92,7 +93,7 @@ fn play(plan: Plan, rounds: [Readings]) -> u8 {
 
     simulation.run_round(readings.values)
     summary.add_round(simulation)
-    io.write_stdout(report.describe_round(simulation))
+    io.write_stdout(report.describe_round(simulation, detail))
   }
 
   if plan.cold is none { return 0 }
@@ -104,5 +105,8 @@ fn play(plan: Plan, rounds: [Readings]) -> u8 {
 fn main() -> u8 {
   options = cli.read<Options>(program) catch e { return cli.report(e) }
   plan = make_plan(options) catch e { return cli.report(e) }
-  play(plan, options.rounds) catch e { io.report(3, "sensors: the output is incomplete: {e}") }
+  detail: Detail = if options.brief { :brief } else { :full }
+  play(plan, options.rounds, detail) catch e {
+    io.report(3, "sensors: the output is incomplete: {e}")
+  }
 }

@@ -184,7 +184,7 @@ test "on a bad network, the command plays the run that its options describe" (se
   var simulation = Simulation(run.plan), expected = ""
   for readings in run.rounds {
     simulation.run_round(readings)
-    expected.add(report.describe_round(simulation))
+    expected.add(report.describe_round(simulation, :full))
   }
 
   with_tool(() => {
@@ -508,7 +508,10 @@ test "losing just the last line counts as lost output" with Stdout, Console = Fa
   Stdout.write_unbuffered.answer_next(:done)
   Stdout.write_unbuffered.answer_next(:failed(:full))
   plan = Plan { ring: Ring { size: 3, tolerance: 3 }, ticks_per_round: 2, cold: 290 }
-  expect play(plan, [Readings { values: [300, 300, 300] }]) fails io.Error { reason: :full, .. }
+  expect play(plan, [Readings { values: [300, 300, 300] }], :full) fails io.Error {
+    reason: :full,
+    ..,
+  }
 }
 
 fn run_watched(run: Run) -> Watched {
@@ -580,5 +583,170 @@ test "the drawn cold runs reach every ending and every kind of alarm" with scena
       .flat_map(lookout => lookout?.alarms else [])
       .map(alarm => alarm.words)
     expect Set.of(words).keys().sorted() == ["cold", "cold or faulty", "not lifted"]
+  })
+}
+
+test "a healthy round is one quiet line, with its range or its one reading" with scenarios {
+  expect_output(
+    "-t 3 --brief 565,566.5,564,565,565,566,565 565,565,565,565,565,565,565",
+    """
+      Round 1, nodes 1-7: no disagreement heard of
+      quiet: 1-7 (564.00 to 566.50)
+
+      Round 2, nodes 1-7: no disagreement heard of
+      quiet: 1-7 (565.00)
+      """,
+  )
+}
+
+test "a brief table keeps a faulty sensor, and those in dispute with it" with scenarios {
+  expect_output(
+    "-t 3 --brief 565,566,400,565,564,565,566.25,565,564.5",
+    """
+      Round 1, nodes 1-9: explained by a fault in 3
+      sensor  reading  standing  in dispute with
+           1   565.00  cleared   3
+           2   566.00  cleared   3
+           3   400.00  faulty    1, 2, 4, 5
+           4   565.00  cleared   3
+           5   564.00  cleared   3
+      quiet: 6-9 (564.50 to 566.25)
+      """,
+  )
+}
+
+test "with no row left out, there's no quiet line" with scenarios {
+  expect_output(
+    "-t 3 --brief 565,566,400,565,564",
+    """
+      Round 1, nodes 1-5: explained by a fault in 3
+      sensor  reading  standing  in dispute with
+           1   565.00  cleared   3
+           2   566.00  cleared   3
+           3   400.00  faulty    1, 2, 4, 5
+           4   565.00  cleared   3
+           5   564.00  cleared   3
+      """,
+  )
+}
+
+test "the quiet line comes above the alarms, and a node that's down says so" with scenarios {
+  expect_watch(
+    "--brief --down 7:1-40 300,301,250,300,299,300,301,302,301 300,301,300,300,299,300,301,302,301",
+    exit_code: 4,
+    expected: """
+      Round 1, nodes 1-6, 8, 9: explained by a fault in 3
+      sensor  reading  standing   in dispute with
+           1   300.00  cleared    3
+           2   301.00  cleared    3
+           3   250.00  faulty     1, 2, 4, 5
+           4   300.00  cleared    3
+           5   299.00  cleared    3
+           7  missing  undecided
+      quiet: 6, 8, 9 (300.00 to 302.00)
+      ALARM at 3: cold or faulty (250.00 in round 1)
+      unwatched: 7
+
+      Round 1, node 7: down
+
+      Round 2, nodes 1-9: no disagreement heard of
+      quiet: 1-9 (299.00 to 302.00)
+      all warm
+
+      Salt: ALARM in round 1
+      """,
+  )
+}
+
+test "a low reading that's cleared is quiet, and still raises its alarm" with scenarios {
+  expect_watch("--brief 291,289.5,290", exit_code: 4, expected: """
+    Round 1, nodes 1-3: no disagreement heard of
+    quiet: 1-3 (289.50 to 291.00)
+    ALARM at 2: cold (289.50 in round 1)
+
+    Salt: ALARM in round 1
+    """)
+}
+
+test "a brief table keeps the undecided" with scenarios {
+  expect_output(
+    "-t 3 --brief --accuse 3:4 565,565,565,565,566,565",
+    """
+      Round 1, nodes 1-6: explained by a fault in 3, or a fault in 4
+      sensor  reading  standing   in dispute with
+           3   565.00  undecided  4
+           4   565.00  undecided  3
+      quiet: 1, 2, 5, 6 (565.00 to 566.00)
+      """,
+  )
+}
+
+test "a brief table keeps a sensor whose reading is missing" with scenarios {
+  with_tool(() => {
+    expected = """
+      Round 1, nodes 1-4: no disagreement heard of
+      quiet: 1-4 (99.50 to 101.00)
+      all warm
+
+      Round 2, nodes 1-4: no disagreement heard of
+      sensor  reading  standing   in dispute with
+           2  missing  undecided
+      quiet: 1, 3, 4 (99.00 to 101.00)
+      unwatched: 2
+
+      Salt: not fully watched in round 2
+      """
+    expect run_command("-t 3 --brief --cold 90 --down 2:41 99.5,100.25,101,100 99,100,101,100")
+      == CommandResult { exit_code: 5, stdout: "{expected}\n" }
+  })
+}
+
+// Sensor 5 is in no dispute, and is the coldest of all.
+test "an unexplained disagreement shows every reading, even with --brief" with scenarios {
+  expect_output(
+    "-t 3 --brief 565,565,400,400,398,400,400,565,565,565",
+    """
+      Round 1, nodes 1-10: UNEXPLAINED DISAGREEMENT, which no two faulty instruments account for
+      sensor  reading  standing  in dispute with
+           1   565.00  -         3
+           2   565.00  -         3, 4
+           3   400.00  -         1, 2
+           4   400.00  -         2
+           5   398.00  -
+           6   400.00  -         8
+           7   400.00  -         8, 9
+           8   565.00  -         6, 7
+           9   565.00  -         7
+          10   565.00  -
+      """,
+  )
+}
+
+test "a reading that's left out doesn't widen its column" with scenarios {
+  expect_output(
+    "-t 3 --brief --accuse 1:2 9997,9998,9999,10000,9999,9998",
+    """
+      Round 1, nodes 1-6: explained by a fault in 1, or a fault in 2
+      sensor  reading  standing   in dispute with
+           1  9997.00  undecided  2
+           2  9998.00  undecided  1
+      quiet: 3-6 (9998.00 to 10000.00)
+      """,
+  )
+}
+
+test "the quiet line orders readings below zero by their values" with scenarios {
+  expect_output(
+    "-t 3 --brief -0.5,-2,1",
+    """
+      Round 1, nodes 1-3: no disagreement heard of
+      quiet: 1-3 (-2.00 to 1.00)
+      """,
+  )
+}
+
+test "the help shows --brief" with scenarios {
+  with_tool(() => {
+    expect run_command("--help").stdout.contains("\n  --brief  ")
   })
 }

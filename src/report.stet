@@ -9,14 +9,18 @@ import ./simulation { Simulation }
 import ./summary { Salt }
 import ./watch { Watch }
 
+// Whether a table has every sensor's row, or gives the routine ones one line between them.
+pub type Detail = full | brief
+
 // What each node concludes at the end of the latest round. Nodes that say the same share a table.
-pub fn describe_round(simulation: Simulation) -> Text {
+// The same ones share a brief table, since a round has only one reading for a row that's left out.
+pub fn describe_round(simulation: Simulation, detail: Detail) -> Text {
   // Only this round's evidence is diagnosed under this round's heading.
   claim before diagnose(_, evidence) { evidence.round == simulation.round }
 
   var groups = Map<Text, List<Sensor>>()
   for node in simulation.nodes {
-    groups.get_or_insert(describe_node(node, simulation), []).push(node.sensor)
+    groups.get_or_insert(describe_node(node, simulation, detail), []).push(node.sensor)
   }
 
   groups
@@ -27,7 +31,7 @@ pub fn describe_round(simulation: Simulation) -> Text {
     .join("")
 }
 
-fn describe_node(node: Node, simulation: Simulation) -> Text {
+fn describe_node(node: Node, simulation: Simulation, detail: Detail) -> Text {
   if simulation.is_down(node.sensor) { return "down\n" }
 
   // What it knows of an earlier round mustn't pass for this one's.
@@ -36,16 +40,29 @@ fn describe_node(node: Node, simulation: Simulation) -> Text {
   }
 
   found = diagnose(node.ring, node.evidence)
-  describe_view(node.ring, node.evidence, found) + describe_watch(node, simulation.round, found)
+  describe_view(node.ring, node.evidence, found, detail)
+    + describe_watch(node, simulation.round, found)
 }
 
-fn describe_view(ring: Ring, evidence: Evidence, found: Diagnosis) -> Text {
+fn describe_view(ring: Ring, evidence: Evidence, found: Diagnosis, detail: Detail) -> Text {
   headline = match found {
     :explained(_) => describe_explanations(explanations.smallest(ring, evidence))
     :unexplained => "UNEXPLAINED DISAGREEMENT, which no two faulty instruments account for"
   }
 
-  "{headline}\n{sensor_table(ring, evidence, found)}"
+  quiet = quiet_sensors(ring, evidence, found, detail)
+  kept = ring.sensors().filter(sensor => not quiet.has(sensor))
+  "{headline}\n{sensor_table(kept, evidence, found)}{quiet_line(quiet, evidence)}"
+}
+
+// The sensors whose rows are left out. When no explanation fits, every reading has to be shown: the
+// middle of a wide cold spot is in no dispute.
+fn quiet_sensors(ring: Ring, evidence: Evidence, found: Diagnosis, detail: Detail) -> List<Sensor> {
+  if detail == :full { return [] }
+  :explained(standings) = found else return []
+  ring.sensors().filter(sensor => {
+    standings[sensor] == :cleared and diagnosis.opponents(sensor, evidence).is_empty()
+  })
 }
 
 fn describe_explanations(smallest: [Explanation]) -> Text {
@@ -60,9 +77,10 @@ fn describe_explanations(smallest: [Explanation]) -> Text {
 }
 
 // The readings are shown whatever the diagnosis, since a small cold spot looks just like a fault.
-fn sensor_table(ring: Ring, evidence: Evidence, found: Diagnosis) -> Text {
+fn sensor_table(sensors: [Sensor], evidence: Evidence, found: Diagnosis) -> Text {
+  if sensors.is_empty() { return "" }
   var rows: List<List<Text>> = [["sensor", "reading", "standing", "in dispute with"]]
-  for sensor in ring.sensors() {
+  for sensor in sensors {
     reading = evidence.readings.get(sensor).map(value => value.text()) else "missing"
     standing = match found {
       :explained(standings) => standings[sensor].name
@@ -78,6 +96,14 @@ fn sensor_table(ring: Ring, evidence: Evidence, found: Diagnosis) -> Text {
   }
 
   unicode.format_table(rows, [:right, :right])
+}
+
+fn quiet_line(quiet: [Sensor], evidence: Evidence) -> Text {
+  // A quiet sensor is cleared, so it has a reading.
+  readings = quiet.map(sensor => evidence.readings[sensor])
+  (some(lowest), some(highest)) = (readings.min(), readings.max()) else return ""
+  range = if lowest == highest { "{lowest}" } else { "{lowest} to {highest}" }
+  "quiet: {number_list(quiet)} ({range})\n"
 }
 
 // The lines below a node's table. `found` is none if it missed the round, and so has no table.

@@ -9,7 +9,7 @@ fn checked_views(run: Run) -> List<View> {
   var simulation = Simulation(run.plan), output = "", expected = List<List<View>>()
   for at, readings in run.rounds {
     simulation.run_round(readings)
-    output.add(describe_round(simulation))
+    output.add(describe_round(simulation, :full))
     expected.push(simulation.nodes.map(node => {
       if simulation.is_down(node.sensor) { return View.down }
       heard = node.evidence
