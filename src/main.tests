@@ -6,6 +6,7 @@ import ./lies { Lie }
 import ./model { Had, Played }
 import ./printed { Watched, read_rounds, read_watched }
 import ./runs { Run, random_cold_run, random_run }
+import ./shortened { shorten }
 
 fn with_tool(scene: fn()) { scenarios.run(main, autostart: false, scene) }
 
@@ -748,5 +749,42 @@ test "the quiet line orders readings below zero by their values" with scenarios 
 test "the help shows --brief" with scenarios {
   with_tool(() => {
     expect run_command("--help").stdout.contains("\n  --brief  ")
+  })
+}
+
+// Returns what the run prints with --brief, having compared it with the same run without.
+fn checked_brief(run: Run) -> Text {
+  whole = run_command(command_line(run))
+  brief = run_command("--brief {command_line(run)}")
+  expect brief == CommandResult { exit_code: whole.exit_code, stdout: shorten(whole.stdout) }
+  brief.stdout
+}
+
+test "--brief cuts down the tables of any run, and changes nothing else" (seed: Int)
+    with scenarios {
+  var rng = random.new(seed)
+  run = if rng.chance(0.5) { random_cold_run(edit rng) } else { random_run(edit rng) }
+  with_tool(() => { _ = checked_brief(run) })
+}
+
+test "the drawn brief runs reach every kind of table" with scenarios {
+  with_tool(() => {
+    var rng = random.new(1), output = ""
+    for _ in 0..15 {
+      output += checked_brief(random_run(edit rng)) + checked_brief(random_cold_run(edit rng))
+    }
+
+    sections = output.split_text("\n\n").list()
+    for has_rows in [false, true] {
+      for has_quiet in [false, true] {
+        expect sections.any(section => {
+          section.contains("\nsensor ") == has_rows and section.contains("\nquiet: ") == has_quiet
+        })
+      }
+    }
+
+    for words in ["UNEXPLAINED", "missed this round", ": down", " to ", ")\nALARM"] {
+      expect output.contains(words)
+    }
   })
 }

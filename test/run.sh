@@ -32,6 +32,36 @@ all warm
 Salt: ALARM in rounds 1, 2
 END
 
+# With --brief, the same run is short enough to read whole.
+code=0
+"$PROGRAM" --tolerance 3 --cold 500 --down 1:41-80 --brief "$readings" "$warm" "$warm" > out || code=$?
+test "$code" = 4
+diff - out <<END
+Round 1, nodes 1-157: explained by a fault in 1
+sensor  reading  standing  in dispute with
+     1   400.00  faulty    2, 3, 156, 157
+     2   565.00  cleared   1
+     3   565.00  cleared   1
+   156   565.00  cleared   1
+   157   565.00  cleared   1
+quiet: 4-155 (565.00)
+ALARM at 1: cold or faulty (400.00 in round 1)
+
+Round 2, node 1: down
+
+Round 2, nodes 2-157: no disagreement heard of
+sensor  reading  standing   in dispute with
+     1  missing  undecided
+quiet: 2-157 (565.00)
+ALARM at 1: not lifted (400.00 in round 1)
+
+Round 3, nodes 1-157: no disagreement heard of
+quiet: 1-157 (565.00)
+all warm
+
+Salt: ALARM in rounds 1, 2
+END
+
 code=0
 "$PROGRAM" --tolerance 3 565,565 2> err || code=$?
 test "$code" = 2
