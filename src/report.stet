@@ -2,7 +2,7 @@
 import unicode
 import ./diagnosis { Diagnosis, diagnose }
 import ./evidence { Evidence, RoundNumber }
-import ./explanations { Explanation }
+import ./explanations { Explanation, is_allowed }
 import ./node { Node }
 import ./ring { Ring, Sensor }
 import ./simulation { Simulation }
@@ -32,6 +32,16 @@ pub fn describe_round(simulation: Simulation, detail: Detail) -> Text {
 }
 
 fn describe_node(node: Node, simulation: Simulation, detail: Detail) -> Text {
+  // The quiet line never hides a missing reading, a sensor that has to be faulty, or any reading
+  // of a round that nothing explains.
+  claim before quiet_line(quiet, _) {
+    every sensor in quiet {
+      node.evidence.readings.has(sensor) and any explanation: Explanation {
+        is_allowed(explanation, node.ring, node.evidence) and not explanation.includes(sensor)
+      }
+    }
+  }
+
   if simulation.is_down(node.sensor) { return "down\n" }
 
   // What it knows of an earlier round mustn't pass for this one's.
@@ -55,14 +65,36 @@ fn describe_view(ring: Ring, evidence: Evidence, found: Diagnosis, detail: Detai
   "{headline}\n{sensor_table(kept, evidence, found)}{quiet_line(quiet, evidence)}"
 }
 
+spec fn is_in_dispute(sensor: Sensor, evidence: Evidence) -> Bool {
+  any verdict in evidence.verdicts {
+    verdict.outcome == :disagrees and (verdict.judge == sensor or verdict.subject == sensor)
+  }
+}
+
 // The sensors whose rows are left out. When no explanation fits, every reading has to be shown: the
 // middle of a wide cold spot is in no dispute.
 fn quiet_sensors(ring: Ring, evidence: Evidence, found: Diagnosis, detail: Detail) -> List<Sensor> {
+  claim every sensor: Sensor {
+    result.has(sensor)
+      == (detail == :brief
+        and sensor < ring.size
+        and found is :explained(standings)
+        and standings[sensor] == :cleared
+        and not is_in_dispute(sensor, evidence))
+  }
+
   if detail == :full { return [] }
   :explained(standings) = found else return []
-  ring.sensors().filter(sensor => {
-    standings[sensor] == :cleared and diagnosis.opponents(sensor, evidence).is_empty()
-  })
+  ring.sensors()
+    .filter(sensor => standings[sensor] == :cleared and not has_opponent(sensor, evidence))
+}
+
+fn has_opponent(sensor: Sensor, evidence: Evidence) -> Bool {
+  claim result == is_in_dispute(sensor, evidence)
+
+  against = diagnosis.opponents(sensor, evidence)
+  prove against.is_empty() or against.has(against[0])
+  not against.is_empty()
 }
 
 fn describe_explanations(smallest: [Explanation]) -> Text {
