@@ -92,9 +92,7 @@ fn quiet_sensors(ring: Ring, evidence: Evidence, found: Diagnosis, detail: Detai
 fn has_opponent(sensor: Sensor, evidence: Evidence) -> Bool {
   claim result == is_in_dispute(sensor, evidence)
 
-  against = diagnosis.opponents(sensor, evidence)
-  prove against.is_empty() or against.has(against[0])
-  not against.is_empty()
+  not diagnosis.opponents(sensor, evidence).is_empty()
 }
 
 fn describe_explanations(smallest: [Explanation]) -> Text {
