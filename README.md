@@ -9,11 +9,11 @@ sensor as:
 - **cleared,** if its reading is backed by a sound neighbor, even supposing that it's faulty
 - **undecided,** otherwise
 
-If no explanation fits, the node reports an unexplained disagreement. It always shows all the
-readings that have reached it, because **a real cold spot looks just like a fault if only one or two
-sensors report it,** even a wide one whose other sensors are down or stuck. With `--cold`, each node
-also raises an alarm for any low reading, whatever that sensor's standing. NOTES.md has the exact
-rules.
+If no explanation fits, the node reports an unexplained disagreement. Whatever it concludes, it shows
+all the readings that have reached it, because **a real cold spot looks just like a fault if only one
+or two sensors report it,** even a wide one whose other sensors are down or stuck. With `--brief`,
+the routine readings are shown only as a range. With `--cold`, each node also raises an alarm for
+any low reading, whatever that sensor's standing. NOTES.md has the exact rules.
 
 ## Running it
 Build it with `stet build`. Give it a tolerance, and a list of readings for each round, for a ring
@@ -42,6 +42,7 @@ A healthy round, and then a cold patch that no two faults explain, on a slow net
 |-|-|
 | `-t`, `--tolerance DEGREES` | How far apart two readings may be, and still agree. Required |
 | `--cold DEGREES` | Raise an alarm for a reading below this. See below |
+| `--brief` | Put the sensors that are cleared and in no dispute on one line. See below |
 | `--ticks N` | How long a round lasts, 40 by default. In a tick, each node sends all that it knows to its neighbors |
 | `--loss PERCENT`, `--delay TICKS` | The share of messages that's lost, and the longest that one takes |
 | `--down 4:10-20` | Node 4 has no power for ticks 10 to 20, and then restarts. Also `4:10`, `4:10-` and `4`. Ticks count from 1 through the whole run, so round 2 begins at tick 41 by default |
@@ -56,6 +57,28 @@ So a ring of over 157, or a bad network, needs more `--ticks`. Two dead nodes si
 reports go the long way round, which takes up to twice as long. A round with 100 sensors takes under
 a second, one with 300 up to 15 seconds, and one with 500 up to about 100. `--cold` can make that
 about twice as long.
+
+## Short tables
+With `--brief`, a table keeps the row of each sensor that's faulty, undecided or in a dispute. The
+rest share one line, with the lowest and the highest of their readings.
+
+    $ tmp/main -t 3 --brief 565,565,565,565,565,565,565 565,566,400,565,564,565,566.25
+    Round 1, nodes 1-7: no disagreement heard of
+    quiet: 1-7 (565.00)
+
+    Round 2, nodes 1-7: explained by a fault in 3
+    sensor  reading  standing  in dispute with
+         1   565.00  cleared   3
+         2   566.00  cleared   3
+         3   400.00  faulty    1, 2, 4, 5
+         4   565.00  cleared   3
+         5   564.00  cleared   3
+    quiet: 6, 7 (565.00 to 566.25)
+
+- **An unexplained disagreement keeps its whole table,** since the middle of a wide cold spot is in
+  no dispute.
+- **Quiet doesn't mean warm.** A low reading is quiet if its sensor is cleared and in no dispute.
+  With `--cold`, its alarm comes below the quiet line.
 
 ## Cold salt
 With `--cold DEGREES`, a reading below that is **low**. A node raises an alarm as soon as it takes or
@@ -76,6 +99,8 @@ at the end of a later round: cleared in its table, with a reading that isn't low
     Round 1, node 5: down
 
     Salt: ALARM in round 1
+
+Here "the table" means the whole one, with any rows that `--brief` leaves out.
 
 | Below a table | Meaning |
 |-|-|
@@ -149,6 +174,12 @@ Proved with `--cold`, however many instruments are faulty, and whatever is lost,
   sensor warm then. Printing the alarms is only tested.
 - If the rounds are played and give exit code 0, no reading in any of them was low.
 
+Proved with `--brief`:
+- A sensor is picked for the quiet line exactly when it's cleared and in no dispute. Without the
+  option, none is.
+- So that line never stands for a missing reading, a sensor that's called faulty, or any sensor of an
+  unexplained round. Printing the line, and the other sensors' rows, is only tested.
+
 Only tested:
 - That the reports do get through, and how soon. A network that delivered nothing would meet every
   claim above. A node that's down at a round's first tick has no reading or true verdicts to report.
@@ -156,6 +187,9 @@ Only tested:
   and forgets the gossip, and that a liar does tell its lies.
 - That `--cold` changes no table, that an alarm shows a reading which was really given, and that a
   healthy run does end with 0.
+- That `--brief` shows each sensor once, gives the right range, and changes no headline, line from
+  `--cold` or exit code, nor which nodes share a table. On drawn runs, its output is compared with the
+  full output as a plain model cuts it down (src/shortened.tests).
 - The command line, the other exit codes, the alarm lines and the last line, and that what's printed
   for a node is its own diagnosis, with its readings even when nothing fits. On drawn runs, the
   output is read back and compared with a plain model of the rules (src/model.tests). On a perfect
