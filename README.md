@@ -137,8 +137,9 @@ Proved of a diagnosis, for any set of reports:
   that it has heard of. It calls a sensor faulty exactly when there are some and all include it,
   and the result is unexplained exactly when there are none.
 - It clears a sensor exactly when NOTES.md's rule says so, and so never one whose reading is missing.
-- The explanations chosen for the headline are exactly those that fit and have no sensor to spare.
-  Every other that fits contains one of them. A sensor's disputes are exactly those in the reports.
+- The explanations chosen for the headline are exactly those that fit, and wouldn't with a sensor
+  fewer. Every other that fits contains one of them.
+- A sensor's disputes are exactly those in the reports.
 
 Proved of a node:
 - Its neighbors are exactly the sensors one or two steps away, around the join too.
@@ -154,10 +155,10 @@ Proved of a whole simulated run, whatever is lost, late or restarted:
 - At a round's end, a node that was up at its first tick has saved that round's reading. Any reading
   that a node has for this round is the one that was given for that sensor.
 - Suppose that at most two instruments are faulty, liars included, and that sound neighbors read
-  within the tolerance, which they don't at a real cold spot. Then at a round's end, no node that
-  has joined it calls a sound sensor faulty or finds the round unexplained, and a sensor that it
-  clears is sound or reads within the tolerance of a sound neighbor.
-- The report diagnoses only this round's evidence.
+  within the tolerance, which they don't at a real cold spot. Then no node calls a sound sensor
+  faulty, or finds a round unexplained. A cleared sensor is sound, or reads within the tolerance of a
+  sound neighbor.
+- The diagnosis that's worked out for a round's table uses only that round's readings and verdicts.
 
 Proved on the same suppositions, in a ring of five or more, **once the reports have reached a node**
 (each sensor's reading, and its sound neighbors' verdicts on it):
@@ -166,19 +167,19 @@ Proved on the same suppositions, in a ring of five or more, **once the reports h
 
 Proved with `--cold`, however many instruments are faulty, and whatever is lost, late or restarted:
 - A node notes every low reading that it takes or receives, of any round, and keeps the latest
-  round's for each sensor. It has an alarm on a sensor exactly when it keeps such a reading, and
-  hasn't found the sensor warm in a later round.
-- A node finds a sensor warm exactly when it's up at the round's end, and its diagnosis of that
-  round clears the sensor, with a reading that isn't low.
+  round's for each sensor. That a late message does reach the node is only tested.
+- A node has an alarm on a sensor exactly when it has noted a low reading of it, and hasn't found it
+  warm in a later round.
+- A node finds a sensor warm exactly when the node is up at the round's end, and its diagnosis of
+  that round clears the sensor, with a reading that isn't low.
 - An alarm that a node has at one round's end is still there at the next, unless it finds that
   sensor warm then. Printing the alarms is only tested.
 - If the rounds are played and give exit code 0, no reading in any of them was low.
 
 Proved with `--brief`:
-- A sensor is picked for the quiet line exactly when it's cleared and in no dispute. Without the
-  option, none is.
-- So that line never stands for a missing reading, a sensor that's called faulty, or any sensor of an
-  unexplained round. Printing the line, and the other sensors' rows, is only tested.
+- The rule for the quiet line picks exactly the sensors that are cleared and in no dispute.
+- That line never stands for a missing reading, a sensor that's called faulty, or any sensor of an
+  unexplained round.
 
 Only tested:
 - That the reports do get through, and how soon. A network that delivered nothing would meet every
@@ -187,6 +188,8 @@ Only tested:
   and forgets the gossip, and that a liar does tell its lies.
 - That `--cold` changes no table, that an alarm shows a reading which was really given, and that a
   healthy run does end with 0.
+- That no row is left out without `--brief`, and that with it, every faulty, undecided or disputed
+  sensor's row is printed.
 - That `--brief` shows each sensor once, gives the right range, and changes no headline, line from
   `--cold` or exit code, nor which nodes share a table. On drawn runs, its output is compared with the
   full output as a plain model cuts it down (src/shortened.tests).
