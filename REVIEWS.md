@@ -7,7 +7,8 @@
 - About 47,000 drawn runs of the built program, with 3 to 14 sensors, up to four faults, liars,
   restarts, short rounds, and readings at the edge of the tolerance and of `--cold`. Half had a
   perfect network, and matched a separate model of the rules. The rest had loss, delay and two-faced
-  liars. All kept rules 2 to 5 and 8 to 12 of NOTES.md, as far as the output shows.
+  liars. In all, the output kept rules 2, 3 and 8 to 12 of NOTES.md, and each table had only its own
+  round's readings.
 - Odd arguments: negative and huge readings, a tolerance of 0, stray spaces and commas, sensors and
   ticks out of range, every node down, total loss, and closed output. None panicked or was misread.
 - README.md's examples and times. A day of 1440 rounds on 12 sensors takes about 2 seconds.
