@@ -497,6 +497,73 @@ test "an alarm that only a dead node has isn't printed, and the run still isn't 
   )
 }
 
+test "a low reading that no node lives to print is shown at the end" with scenarios {
+  expect_watch(
+    "--down 1:40 --down 2:40 --down 3:40 250,250,250 300,300,300",
+    exit_code: 4,
+    expected: """
+      Round 1, nodes 1-3: down
+
+      Round 2, nodes 1-3: no disagreement heard of
+      sensor  reading  standing  in dispute with
+           1   300.00  cleared
+           2   300.00  cleared
+           3   300.00  cleared
+      all warm
+
+      ALARM at 1: never shown (250.00 in round 1)
+      ALARM at 2: never shown (250.00 in round 1)
+      ALARM at 3: never shown (250.00 in round 1)
+      Salt: ALARM in round 1
+      """,
+  )
+}
+
+// Node 3 misses round 2's measuring, so it still shows its reading of round 1.
+test "a low reading doesn't vanish behind a later one, and isn't listed if it was shown late"
+    with scenarios {
+  expect_watch(
+    "--down 1:40 --down 2:40 --down 3:40-41 100,101,102 289,289,289",
+    exit_code: 4,
+    expected: """
+      Round 1, nodes 1-3: down
+
+      Round 2, nodes 1-3: no disagreement heard of
+      sensor  reading  standing   in dispute with
+           1   289.00  undecided
+           2   289.00  undecided
+           3  missing  undecided
+      ALARM at 1: cold or faulty (289.00 in round 2)
+      ALARM at 2: cold or faulty (289.00 in round 2)
+      ALARM at 3: not lifted (102.00 in round 1)
+
+      ALARM at 1: never shown (100.00 in round 1)
+      ALARM at 2: never shown (101.00 in round 1)
+      Salt: ALARM in rounds 1, 2
+      """,
+  )
+}
+
+// Node 1 is down at the first tick of round 2, and so takes no reading in it.
+test "readings that were never shown come by round and then by sensor, even if they're equal"
+    with scenarios {
+  expect_watch(
+    "--ticks 2 --down 1:2- --down 2:2 --down 2:4 --down 3:2 --down 3:4 250,290,250 250,250,250",
+    exit_code: 4,
+    expected: """
+      Round 1, nodes 1-3: down
+
+      Round 2, nodes 1-3: down
+
+      ALARM at 1: never shown (250.00 in round 1)
+      ALARM at 3: never shown (250.00 in round 1)
+      ALARM at 2: never shown (250.00 in round 2)
+      ALARM at 3: never shown (250.00 in round 2)
+      Salt: ALARM in rounds 1, 2
+      """,
+  )
+}
+
 test "a sensor is watched if any one node finds it warm" with scenarios {
   expect_ending(
     "--cold 290 --down 1:40 --down 2:40 --down 3:40 --down 4:40 300,300,300,300,300",
