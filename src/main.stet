@@ -78,11 +78,24 @@ spec fn has_none_below(cold: Celsius, readings: Readings) -> Bool {
   every reading in readings.values { reading >= cold }
 }
 
+spec fn has_low_taken(plan: Plan, round: Int, readings: Readings) -> Bool {
+  plan.cold is some(cold) and any sensor, reading in readings.values {
+    reading < cold and plan.has_power(sensor, (round - 1) * plan.ticks_per_round + 1)
+  }
+}
+
 // Prints the run, and returns the exit code.
 fn play(plan: Plan, rounds: [Readings], detail: Detail) -> u8 {
   // With a limit for cold salt, exit code 0 means that no reading in any round was low.
   claim if succeeds and result == 0 and plan.cold is some(cold) {
     every readings in rounds { has_none_below(cold, readings) }
+  }
+
+  // A low reading whose node had power at the round's first tick always ends the run with 4.
+  claim if succeeds {
+    every at, readings in rounds {
+      if has_low_taken(plan, at + 1, readings) { result == 4 }
+    }
   }
 
   var simulation = Simulation(plan), summary = Summary()

@@ -5,7 +5,7 @@ import server/scenarios { CommandResult, run_command }
 import ./lies { Lie }
 import ./model { Had, Played }
 import ./printed { Watched, read_rounds, read_watched }
-import ./runs { Run, random_cold_run, random_run }
+import ./runs { Run, random_blackout_run, random_cold_run, random_run }
 import ./shortened { shorten }
 
 fn with_tool(scene: fn()) { scenarios.run(main, autostart: false, scene) }
@@ -585,7 +585,19 @@ test "losing just the last line counts as lost output" with Stdout, Console = Fa
 fn run_watched(run: Run) -> Watched {
   ended = run_command(command_line(run))
   expect ended.stderr == ""
-  read_watched(ended.stdout, u8(ended.exit_code), run.plan.ring.size)
+  watched = read_watched(ended.stdout, u8(ended.exit_code), run.plan.ring.size)
+
+  // Apart from any model, each low reading that a node took is in an alarm line, and gives 4.
+  printed_lows = watched.alarms().map(alarm => (alarm.sensor, alarm.reading, alarm.round))
+  for at, readings in run.rounds {
+    for sensor, reading in readings {
+      if reading < 290 and model.is_up(run.plan, sensor, at * run.plan.ticks_per_round + 1) {
+        expect printed_lows.has((sensor, reading, at + 1)) and ended.exit_code == 4
+      }
+    }
+  }
+
+  watched
 }
 
 test "on a perfect network, the alarms and the exit code are the plain model's" (seed: Int)
@@ -641,16 +653,21 @@ test "on a bad network, an alarm is held until it's lifted, and no table changes
   with_tool(() => { _ = checked_on_a_bad_network(run) })
 }
 
+test "whenever the power fails, each low reading that a node took is printed" (seed: Int)
+    with scenarios {
+  var rng = random.new(seed)
+  run = random_blackout_run(edit rng)
+  with_tool(() => { _ = checked_on_a_bad_network(run) })
+}
+
 test "the drawn cold runs reach every ending and every kind of alarm" with scenarios {
   with_tool(() => {
     var rng = random.new(1)
     runs = List.filled_by(30, _ => checked_on_a_bad_network(random_cold_run(edit rng)))
+      + List.filled_by(10, _ => checked_on_a_bad_network(random_blackout_run(edit rng)))
     expect Set.of(runs.map(run => run.ending.exit_code)).keys().sorted() == [0, 4, 5]
-    words = runs
-      .flat_map(run => run.lookouts.flat_map(round => round))
-      .flat_map(lookout => lookout?.alarms else [])
-      .map(alarm => alarm.words)
-    expect Set.of(words).keys().sorted() == ["cold", "cold or faulty", "not lifted"]
+    words = runs.flat_map(run => run.alarms()).map(alarm => alarm.words)
+    expect Set.of(words).keys().sorted() == ["cold", "cold or faulty", "never shown", "not lifted"]
   })
 }
 

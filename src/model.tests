@@ -200,15 +200,36 @@ pub fn watch(cold: Celsius, size: Size, played: Played) -> Watched {
     }
   }
 
+  closing = never_shown(cold, played, lookouts)
+  for alarm in closing { alarmed.push_unique(alarm.round) }
+
   ending = if alarmed.size > 0 {
-    Ending { words: "ALARM", rounds: alarmed, exit_code: 4 }
+    Ending { words: "ALARM", rounds: alarmed.sorted(), exit_code: 4 }
   } else if unwatched.size > 0 {
     Ending { words: "not fully watched", rounds: unwatched, exit_code: 5 }
   } else {
     Ending { words: "warm throughout", rounds: [], exit_code: 0 }
   }
 
-  Watched { views: played.views, lookouts, ending }
+  Watched { views: played.views, lookouts, closing, ending }
+}
+
+// A node took a reading if it had its own sensor's during that reading's round.
+fn never_shown(cold: Celsius, played: Played, lookouts: [List<Lookout?>]) -> List<Alarm> {
+  shown = lookouts.flat_map(round => round).flat_map(lookout => lookout?.alarms else [])
+  var lines = List<Alarm>()
+  for at, nodes in played.had {
+    round = at + 1
+    for sensor, had in nodes {
+      own = had.first_where(one => one.sensor == sensor and one.round == round) else continue
+      if own.reading < cold
+          and not shown.any(alarm => alarm.sensor == sensor and alarm.round == round) {
+        lines.push(Alarm { sensor, words: "never shown", reading: own.reading, round })
+      }
+    }
+  }
+
+  lines
 }
 
 pub fn row_of(sensor: Sensor, view: View) -> Row? {

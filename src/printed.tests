@@ -55,12 +55,24 @@ pub data Lookout { alarms: List<Alarm> = [], unwatched: List<Sensor> = [] }
 // The last line, as in "ALARM" and its rounds, which count from 1, and the exit code.
 pub data Ending { words: Text, rounds: List<Int>, exit_code: u8 }
 
-// The output of a run with --cold. A node that's down has no lookout.
-pub data Watched { views: List<List<View>>, lookouts: List<List<Lookout?>>, ending: Ending }
+// The output of a run with --cold. A node that's down has no lookout. `closing` has the alarms that
+// stand between the last round and the last line.
+pub data Watched {
+  views: List<List<View>>,
+  lookouts: List<List<Lookout?>>,
+  closing: List<Alarm>,
+  ending: Ending,
+}
+
+// Every alarm line of the run.
+pub fn Watched.alarms(self) -> List<Alarm> {
+  @lookouts.flat_map(round => round).flat_map(lookout => lookout?.alarms else []) + @closing
+}
 
 pub fn read_watched(output: Str, exit_code: u8, size: Size) -> Watched {
-  (tables, some(last_line)) = output.cut_text("Salt: ") else panic("no last line: {output}")
-  rounds = read_sections(tables, size)
+  (above, some(last_line)) = output.cut_text("Salt: ") else panic("no last line: {output}")
+  sections = above.split_text("\n\n").list()
+  rounds = read_sections(sections[..sections.size - 1].join("\n\n"), size)
   Watched {
     views: rounds.map(
       round => round.map(lines => read_view(lines[0], lines[1..table_end(lines, size)]))
@@ -68,6 +80,7 @@ pub fn read_watched(output: Str, exit_code: u8, size: Size) -> Watched {
     lookouts: rounds.map(
       round => round.map(lines => read_lookout(lines[table_end(lines, size)..]))
     ),
+    closing: sections[sections.size - 1].lines().map(line => read_alarm(line)),
     ending: read_ending(last_line, exit_code),
   }
 }

@@ -93,3 +93,20 @@ pub fn random_cold_run(edit rng: random.Rng) -> Run {
 
   Run { plan, rounds }
 }
+
+// A cold run in which most nodes lose power at some rounds' ends, when their alarms are due. Some
+// of them miss the next round's measuring too.
+pub fn random_blackout_run(edit rng: random.Rng) -> Run {
+  var run = random_cold_run(edit rng)
+  for round in 1..=run.rounds.size {
+    if rng.chance(0.5) { continue }
+    end = round * run.plan.ticks_per_round
+    for sensor in run.plan.ring.sensors() {
+      if rng.chance(0.9) {
+        run.plan.outages.push(Outage { sensor, first: end, last: end + rng.below(2) })
+      }
+    }
+  }
+
+  run
+}

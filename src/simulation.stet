@@ -28,6 +28,12 @@ pub spec fn Plan.allows(self, world: World) -> Bool {
   world.ring == @ring and every lie in @lies { world.faulty.has(lie.judge) }
 }
 
+pub spec fn Plan.has_power(self, sensor: Int, tick: Int) -> Bool {
+  every outage in @outages {
+    outage.sensor != sensor or tick < outage.first or (outage.last is some(last) and tick > last)
+  }
+}
+
 fn Plan.is_down(self, sensor: Sensor, tick: Int) -> Bool {
   @outages.any(
     outage => outage.sensor == sensor and outage.first <= tick <= (outage.last else tick)
