@@ -29,6 +29,8 @@ at a real cold spot, which is what the alarms are for.
     same nodes share a table. Without it, no row is left out.
 12. With `--brief`, every sensor appears once under each headline that has a table without it: in
     its row, or in the quiet line.
+13. With `--cold`, every low reading that a node took is printed in an alarm line, and the run exits
+    with 4, unless output is lost.
 
 ## Other rules
 The diagnosis:
@@ -65,12 +67,13 @@ Alarms, with `--cold`:
   standing, and lifts it only when it finds that sensor warm. It doesn't pass its alarms on.
 - A late reading from an earlier round raises one too, unless the node has found that sensor warm in
   a round after that one. It never enters a table. If the node finds the sensor warm at the end of
-  the round in which the late reading came, that alarm is lifted before it's ever printed.
+  the round in which the late reading came, that alarm is lifted before the node prints it.
 - A node's low readings, and the rounds in which it found each sensor warm, survive its restarts.
 - An alarm shows the low reading of the latest round, and not the lowest or the last to arrive.
-- The run ends with 4 if any alarm was printed, or else with 5 if in some round a sensor was found
-  warm by no node. So a low reading that no node lived to print gives 5, and one node that finds a
-  sensor warm is enough, though others list it as unwatched.
+- A low reading counts as shown once any node prints it with its sensor and round, even in a later
+  round. A row of a table doesn't count, and nor does the same number from another round.
+- One node that finds a sensor warm is enough for it to be watched, though others list it as
+  unwatched.
 
 Short tables, with `--brief`:
 - A row is left out only if its sensor is cleared and in no dispute. An unexplained round clears

@@ -110,19 +110,26 @@ Here "the table" means the whole one, with any rows that `--brief` leaves out.
 | `unwatched: 5` | These sensors are neither warm nor under an alarm |
 | `all warm` | There's no alarm, and nothing is unwatched |
 
-The run ends with the first of these lines that applies:
+An alarm can be lifted or replaced before any node prints it, as when the power fails at a round's
+end. So after the last round, each low reading that a node took, and that no alarm line showed with
+its sensor and round, gets a line of its own, in order of round and then of sensor:
+
+    ALARM at 1: never shown (250.00 in round 1)
+
+The run then ends with the first of these lines that applies:
 
 | Line | When | Exit code |
 |-|-|-|
-| `Salt: ALARM in rounds 1-3` | An alarm was printed in those rounds | 4 |
+| `Salt: ALARM in rounds 1-3` | An alarm was printed in those rounds, or a reading from them was `never shown` | 4 |
 | `Salt: not fully watched in round 2` | In those rounds, some sensor was found warm by no node | 5 |
 | `Salt: warm throughout` | Otherwise | 0 |
 
-The alarms have two limits:
+The alarms have three limits:
 - **A sensor that's stuck at a normal reading can pass for warm,** and so can lift its own alarm.
   Exit code 0 says that no reading was low, and not that no salt was cold.
 - **A node that never heard a low reading has no alarm for it,** since nodes don't pass alarms on.
-  If no alarm is printed at all, a low reading still ends the run with 5.
+- **A node that's down at a round's first tick takes no reading,** so cold salt there raises no alarm.
+  That round isn't fully watched.
 
 ## The code
 Each node's rules are in src/node.stet, which uses `ring`, `evidence`, `explanations`, `diagnosis`
@@ -174,6 +181,11 @@ Proved with `--cold`, however many instruments are faulty, and whatever is lost,
   that round clears the sensor, with a reading that isn't low.
 - An alarm that a node has at one round's end is still there at the next, unless it finds that
   sensor warm then. Printing the alarms is only tested.
+- If the rounds are played, and a low reading's node had power at that round's first tick, the exit
+  code is 4.
+- The summary keeps every low reading that a node saved in a round. It lists each as never shown,
+  unless a node that was up at some round's end had an alarm with that reading, sensor and round.
+  That it lists no others, their order, and printing them are only tested.
 - If the rounds are played and give exit code 0, no reading in any of them was low.
 
 Proved with `--brief`:

@@ -100,6 +100,11 @@ fn play(plan: Plan, rounds: [Readings], detail: Detail) -> u8 {
 
   var simulation = Simulation(plan), summary = Summary()
   for at, readings in rounds {
+    invariant simulation.tick == at * plan.ticks_per_round
+    invariant if summary.taken.is_empty() {
+      every earlier in 0..at { not has_low_taken(plan, earlier + 1, rounds[earlier]) }
+    }
+
     invariant if summary.unwatched.is_empty() and plan.cold is some(cold) {
       every earlier in rounds[..at] { has_none_below(cold, earlier) }
     }

@@ -488,12 +488,11 @@ test "the limit may be negative, or have decimals" with scenarios {
   expect_ending("--cold -5.5 -5.51,-5,-4", 4, "Salt: ALARM in round 1")
 }
 
-test "an alarm that only a dead node has isn't printed, and the run still isn't warm"
-    with scenarios {
+test "an alarm that only a dead node has is printed at the end" with scenarios {
   expect_ending(
     "--cold 290 --loss 100 --down 2:2- 300,250,300",
-    5,
-    "Salt: not fully watched in round 1",
+    4,
+    "ALARM at 2: never shown (250.00 in round 1)\nSalt: ALARM in round 1",
   )
 }
 

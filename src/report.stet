@@ -4,7 +4,7 @@ import ./diagnosis { Diagnosis, diagnose }
 import ./evidence { Evidence, RoundNumber }
 import ./explanations { Explanation, is_allowed }
 import ./node { Node }
-import ./ring { Ring, Sensor }
+import ./ring { Celsius, Ring, Sensor }
 import ./simulation { Simulation }
 import ./summary { Salt }
 import ./watch { Watch }
@@ -143,7 +143,7 @@ fn describe_watch(node: Node, round: RoundNumber, found: Diagnosis?) -> Text {
   for sensor in node.ring.sensors() {
     if watch.alarm(sensor) is some(low) {
       words = alarm_words(sensor, watch, node.evidence, found)
-      lines.add("ALARM at {sensor + 1}: {words} ({low.reading} in round {low.round})\n")
+      lines.add(alarm_line(sensor, words, low.reading, low.round))
     } else if not watch.is_warm(sensor, round) {
       unwatched.push(sensor)
     }
@@ -151,6 +151,10 @@ fn describe_watch(node: Node, round: RoundNumber, found: Diagnosis?) -> Text {
 
   if not unwatched.is_empty() { lines.add("unwatched: {number_list(unwatched)}\n") }
   if lines.is_empty() { "all warm\n" } else { lines }
+}
+
+fn alarm_line(sensor: Sensor, words: Str, reading: Celsius, round: RoundNumber) -> Text {
+  "ALARM at {sensor + 1}: {words} ({reading} in round {round})\n"
 }
 
 fn alarm_words(sensor: Sensor, watch: Watch, evidence: Evidence, found: Diagnosis?) -> Text {
@@ -166,10 +170,13 @@ fn alarm_words(sensor: Sensor, watch: Watch, evidence: Evidence, found: Diagnosi
   }
 }
 
-// The run's last line.
+// The run's last line, below any low readings that no node printed.
 pub fn describe_salt(salt: Salt) -> Text {
   match salt {
-    :alarm(rounds) => "Salt: ALARM in {round_list(rounds)}\n"
+    :alarm(rounds, never_shown) => {
+      lines = never_shown.map(low => alarm_line(low.sensor, "never shown", low.reading, low.round))
+      "{lines.join("")}Salt: ALARM in {round_list(rounds)}\n"
+    }
     :not_fully_watched(rounds) => "Salt: not fully watched in {round_list(rounds)}\n"
     :warm => "Salt: warm throughout\n"
   }

@@ -44,7 +44,7 @@ pub type Simulation {
   pub readonly plan: Plan,
   network: Network,
   liars_rng: random.Rng,
-  tick: Int,
+  pub readonly tick: Int,
   pub readonly round: RoundNumber,
   pub readonly nodes: List<Node>,
 
@@ -92,6 +92,7 @@ pub fn Simulation.run_round(edit self, readings: [Celsius]) {
   require readings.size == @nodes.size
 
   claim @round == old @round + 1 and @plan == old @plan
+  claim @tick == old @tick + @plan.ticks_per_round
 
   // A node measures if it's up at the round's first tick, and no restart loses or changes that.
   claim every sensor, node in @nodes {

@@ -1,12 +1,18 @@
 // What a whole run says about the salt, with all the nodes' watches taken together.
 import ./evidence { RoundNumber }
-import ./ring { Sensor }
+import ./node { Node }
+import ./ring { Celsius, Sensor }
 import ./simulation { Simulation }
 
-pub type Salt = alarm(List<RoundNumber>) | not_fully_watched(List<RoundNumber>) | warm
+pub data LowReading { round: RoundNumber, sensor: Sensor, reading: Celsius }
+
+pub type Salt =
+  | alarm(rounds: List<RoundNumber>, never_shown: List<LowReading>)
+  | not_fully_watched(List<RoundNumber>)
+  | warm
 
 pub table Salt.exit_code(self) -> u8 {
-  :alarm(_)             => 4
+  :alarm(_, _)          => 4
   :not_fully_watched(_) => 5
   :warm                 => 0
 }
@@ -17,9 +23,27 @@ pub type Summary {
 
   // The rounds in which some sensor was found warm by no node.
   pub readonly unwatched: List<RoundNumber> = [],
+
+  // The low readings that nodes took, by round and then by sensor.
+  pub readonly taken: List<LowReading> = [],
+
+  // Those that some node printed in an alarm, in their own round or a later one.
+  pub readonly shown: Set<LowReading> = Set(),
 }
+  claim if @alarmed.is_empty() { @shown.is_empty() }
 
 pub fn Summary.new() -> Summary { Summary {} }
+
+// A node that's up at the round's end has an alarm with this very reading.
+spec fn is_shown(low: LowReading, simulation: Simulation) -> Bool {
+  any node in simulation.nodes {
+    not simulation.is_down(node.sensor)
+      and node.watch is some(watch)
+      and watch.alarm(low.sensor) is some(held)
+      and held.round == low.round
+      and held.reading == low.reading
+  }
+}
 
 // Takes in the round that has just ended.
 pub fn Summary.add_round(edit self, simulation: Simulation) {
@@ -32,20 +56,54 @@ pub fn Summary.add_round(edit self, simulation: Simulation) {
     }
   }
 
-  sensors = simulation.plan.ring.sensors()
-  if sensors.any(sensor => is_alarm_shown(sensor, simulation)) { @alarmed.push(simulation.round) }
-  if not sensors.all(sensor => is_found_warm(sensor, simulation)) {
+  // No low reading that a node took is left out, or forgotten.
+  claim every low in old @taken { @taken.has(low) }
+  claim every node in simulation.nodes {
+    if node.watch is some(watch) and node.saved is some(saved) {
+      if saved.round == simulation.round and saved.reading < watch.cold {
+        @taken.has(LowReading { round: saved.round, sensor: node.sensor, reading: saved.reading })
+      }
+    }
+  }
+
+  // No reading passes as shown that wasn't.
+  claim every low in @shown { (old @shown).has(low) or is_shown(low, simulation) }
+
+  @taken += simulation.nodes.filter_map(node => low_taken(node, simulation.round))
+  shown = lows_shown(simulation)
+  if not shown.is_empty() {
+    @alarmed.push(simulation.round)
+    @shown.add_all(shown)
+  }
+
+  if not simulation.plan.ring.sensors().all(sensor => is_found_warm(sensor, simulation)) {
     @unwatched.push(simulation.round)
   }
 }
 
+fn low_taken(node: Node, round: RoundNumber) -> LowReading? {
+  watch = try node.watch
+  saved = try node.saved
+  if saved.round != round or not watch.is_low(saved.reading) { return none }
+  LowReading { round, sensor: node.sensor, reading: saved.reading }
+}
+
 // A node that's down keeps its alarms, but prints none.
-fn is_alarm_shown(sensor: Sensor, simulation: Simulation) -> Bool {
-  simulation.nodes.any(node => {
-    node.watch is some(watch)
-      and watch.alarm(sensor) is not none
-      and not simulation.is_down(node.sensor)
-  })
+fn lows_shown(simulation: Simulation) -> Set<LowReading> {
+  claim every low in result { is_shown(low, simulation) }
+
+  var shown = Set<LowReading>()
+  for node in simulation.nodes {
+    watch = node.watch else continue
+    if simulation.is_down(node.sensor) { continue }
+    for sensor in 0..node.ring.size {
+      if watch.alarm(sensor) is some(low) {
+        shown.add(LowReading { round: low.round, sensor, reading: low.reading })
+      }
+    }
+  }
+
+  shown
 }
 
 fn is_found_warm(sensor: Sensor, simulation: Simulation) -> Bool {
@@ -55,7 +113,18 @@ fn is_found_warm(sensor: Sensor, simulation: Simulation) -> Bool {
 }
 
 pub fn Summary.salt(self) -> Salt {
-  if not @alarmed.is_empty() { return :alarm(@alarmed) }
+  // A low reading that was taken gives an alarm, which lists it unless a node has shown it.
+  claim every low in @taken {
+    result is :alarm(_, listed) and listed.has(low) != @shown.has(low)
+  }
+
+  never_shown = @taken.filter(low => not @shown.has(low))
+  if not @alarmed.is_empty() or not never_shown.is_empty() {
+    var rounds = (@alarmed + never_shown.map(low => low.round)).sorted()
+    rounds.dedup()
+    return :alarm(rounds, never_shown)
+  }
+
   if not @unwatched.is_empty() { return :not_fully_watched(@unwatched) }
   :warm
 }
