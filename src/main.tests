@@ -571,6 +571,52 @@ test "a sensor is watched if any one node finds it warm" with scenarios {
   )
 }
 
+// Between them, nodes 1 and 2 clear every sensor, because they've heard less than the others.
+const unexplained_by_most = "--ticks 4 --loss 50 --seed 3 565,565,400,400,400,565,565"
+
+test "a round that some nodes find unexplained isn't fully watched" with scenarios {
+  expect_watch(unexplained_by_most, exit_code: 5, expected: """
+    Round 1, node 1: explained by faults in 3 and 4
+    sensor  reading  standing   in dispute with
+         1   565.00  cleared    3
+         2   565.00  cleared    3, 4
+         3   400.00  faulty     1, 2
+         4   400.00  faulty     2, 6
+         5   400.00  undecided
+         6   565.00  cleared    4
+         7   565.00  cleared
+    unwatched: 3-5
+
+    Round 1, node 2: explained by faults in 2 and 6
+    sensor  reading  standing   in dispute with
+         1   565.00  undecided
+         2   565.00  faulty     3, 4
+         3   400.00  cleared    2
+         4   400.00  cleared    2, 6
+         5   400.00  cleared    6
+         6   565.00  faulty     4, 5
+         7  missing  undecided
+    unwatched: 1, 2, 6, 7
+
+    Round 1, nodes 3-7: UNEXPLAINED DISAGREEMENT, which no two faulty instruments account for
+    sensor  reading  standing  in dispute with
+         1   565.00  -         3
+         2   565.00  -         3, 4
+         3   400.00  -         1, 2
+         4   400.00  -         2, 6
+         5   400.00  -         6, 7
+         6   565.00  -         4, 5
+         7   565.00  -         5
+    unwatched: 1-7
+
+    Salt: not fully watched in round 1
+    """)
+}
+
+test "an alarm comes before an unexplained round" with scenarios {
+  expect_ending("--cold 401 {unexplained_by_most}", 4, "Salt: ALARM in round 1")
+}
+
 test "losing just the last line counts as lost output" with Stdout, Console = FakeStdout.new() {
   Stdout.write_unbuffered.answer_next(:done)
   Stdout.write_unbuffered.answer_next(:failed(:full))
