@@ -91,6 +91,11 @@ fn play(plan: Plan, rounds: [Readings], detail: Detail) -> u8 {
     every readings in rounds { has_none_below(cold, readings) }
   }
 
+  // It also means that no round was described in which a node found no explanation.
+  claim if succeeds and result == 0 and plan.cold is not none {
+    every report.describe_round(described, _) returned _ { described.is_explained_to_all() }
+  }
+
   // A low reading whose node had power at the round's first tick always ends the run with 4.
   claim if succeeds {
     every at, readings in rounds {

@@ -5,7 +5,7 @@ import server/scenarios { CommandResult, run_command }
 import ./lies { Lie }
 import ./model { Had, Played }
 import ./printed { Watched, read_rounds, read_watched }
-import ./runs { Run, random_blackout_run, random_cold_run, random_run }
+import ./runs { Run, random_blackout_run, random_cold_run, random_patch_run, random_run }
 import ./shortened { shorten }
 
 fn with_tool(scene: fn()) { scenarios.run(main, autostart: false, scene) }
@@ -632,7 +632,10 @@ fn run_watched(run: Run) -> Watched {
   expect ended.stderr == ""
   watched = read_watched(ended.stdout, u8(ended.exit_code), run.plan.ring.size)
 
-  // Apart from any model, each low reading that a node took is in an alarm line, and gives 4.
+  // Apart from any model, an unexplained disagreement never ends with 0.
+  expect not (ended.stdout.contains("UNEXPLAINED") and ended.exit_code == 0)
+
+  // Each low reading that a node took is in an alarm line, and gives 4.
   printed_lows = watched.alarms().map(alarm => (alarm.sensor, alarm.reading, alarm.round))
   for at, readings in run.rounds {
     for sensor, reading in readings {
@@ -702,6 +705,13 @@ test "whenever the power fails, each low reading that a node took is printed" (s
     with scenarios {
   var rng = random.new(seed)
   run = random_blackout_run(edit rng)
+  with_tool(() => { _ = checked_on_a_bad_network(run) })
+}
+
+test "however little the other nodes have heard, an unexplained round isn't warm" (seed: Int)
+    with scenarios {
+  var rng = random.new(seed)
+  run = random_patch_run(edit rng)
   with_tool(() => { _ = checked_on_a_bad_network(run) })
 }
 

@@ -195,6 +195,7 @@ pub fn watch(cold: Celsius, size: Size, played: Played) -> Watched {
     shown = List.filled_by(size, node => lookout(cold, size, raised[node], views[node]))
     lookouts.push(shown)
     if shown.any(lines => lines is some(said) and said.alarms.size > 0) { alarmed.push(at + 1) }
+    if views.any(view => view is :unexplained(_)) { unwatched.push(at + 1) }
     for sensor in 0..size {
       if not views.any(view => is_warm(sensor, cold, view)) { unwatched.push_unique(at + 1) }
     }

@@ -110,3 +110,27 @@ pub fn random_blackout_run(edit rng: random.Rng) -> Run {
 
   run
 }
+
+// Two rounds, each with a wide patch that's cooler than the rest, but not low. They're so short
+// that often only some nodes hear of both its edges, and the others clear every sensor between
+// them.
+pub fn random_patch_run(edit rng: random.Rng) -> Run {
+  ring = Ring { size: rng.between(8, 11), tolerance: 3 }
+  plan = Plan {
+    ring,
+    ticks_per_round: 2,
+    conditions: Conditions { loss: rng.below(20) },
+    seed: rng.below(1000),
+    cold: 290,
+  }
+
+  var rounds = List<List<Celsius>>()
+  for _ in 0..2 {
+    var readings = List.filled(ring.size, Celsius.units(565_00))
+    first = rng.below(ring.size)
+    for at in first..first + rng.between(3, 5) { readings[at % ring.size] = 400 }
+    rounds.push(readings)
+  }
+
+  Run { plan, rounds }
+}

@@ -2,6 +2,7 @@
 import random
 import ./diagnosis { diagnose }
 import ./evidence { RoundNumber }
+import ./explanations { Explanation, is_allowed }
 import ./lies { Lie, distort, is_message_from }
 import ./network { Conditions, Network, Ticks }
 import ./node { Measurement, Node }
@@ -71,6 +72,15 @@ pub type Simulation {
 spec fn Simulation.could_be(self, world: World) -> Bool {
   @plan.allows(world)
     and (world.round > @round or (world.round == @round and world.readings == @shown))
+}
+
+// Some explanation fits for each node that has a table of this round.
+pub spec fn Simulation.is_explained_to_all(self) -> Bool {
+  every node in @nodes {
+    if not @is_down(node.sensor) and node.evidence.round == @round {
+      any explanation: Explanation { is_allowed(explanation, node.ring, node.evidence) }
+    }
+  }
 }
 
 pub fn Simulation.new(plan: Plan) -> Simulation {
