@@ -23,7 +23,8 @@ at a real cold spot, which is what the alarms are for.
 8. With `--cold`, once a node has had a low reading, it shows that alarm at every round's end at
    which it's up, until it finds that sensor warm in a later round. No silence, lie or restart hides
    it otherwise.
-9. With `--cold`, exit code 0 means that no reading in any round was low.
+9. With `--cold`, exit code 0 means that no reading in any round was low, and that no node printed an
+   unexplained disagreement.
 10. `--cold` changes no node's headline, readings, standings or disputes, for the same seed.
 11. `--brief` changes no headline, no line from `--cold` and no exit code, for the same seed, and the
     same nodes share a table. Without it, no row is left out.
@@ -73,7 +74,7 @@ Alarms, with `--cold`:
 - A low reading counts as shown once any node prints it with its sensor and round, even in a later
   round. A row of a table doesn't count, and nor does the same number from another round.
 - One node that finds a sensor warm is enough for it to be watched, though others list it as
-  unwatched.
+  unwatched. But one node's unexplained disagreement makes the round not fully watched.
 
 Short tables, with `--brief`:
 - A row is left out only if its sensor is cleared and in no dispute. An unexplained round clears

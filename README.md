@@ -121,7 +121,7 @@ The run then ends with the first of these lines that applies:
 | Line | When | Exit code |
 |-|-|-|
 | `Salt: ALARM in rounds 1-3` | An alarm was printed in those rounds, or a reading from them was `never shown` | 4 |
-| `Salt: not fully watched in round 2` | In those rounds, some sensor was found warm by no node | 5 |
+| `Salt: not fully watched in round 2` | In those rounds, some sensor was found warm by no node, or some node printed an unexplained disagreement | 5 |
 | `Salt: warm throughout` | Otherwise | 0 |
 
 The alarms have three limits:
@@ -186,7 +186,8 @@ Proved with `--cold`, however many instruments are faulty, and whatever is lost,
 - The summary keeps every low reading that a node saved in a round. It lists each as never shown,
   unless a node that was up at some round's end had an alarm with that reading, sensor and round.
   That it lists no others, their order, and printing them are only tested.
-- If the rounds are played and give exit code 0, no reading in any of them was low.
+- If the rounds are played and give exit code 0, no reading in any of them was low, and in each
+  round some explanation fitted for every node that had a table.
 
 Proved with `--brief`:
 - The rule for the quiet line picks exactly the sensors that are cleared and in no dispute.

@@ -1,5 +1,6 @@
 // What a whole run says about the salt, with all the nodes' watches taken together.
 import ./evidence { RoundNumber }
+import ./explanations
 import ./node { Node }
 import ./ring { Celsius, Sensor }
 import ./simulation { Simulation }
@@ -21,7 +22,7 @@ pub type Summary {
   // The rounds in which some node printed an alarm.
   pub readonly alarmed: List<RoundNumber> = [],
 
-  // The rounds in which some sensor was found warm by no node.
+  // The rounds in which some sensor was found warm by no node, or some node found no explanation.
   pub readonly unwatched: List<RoundNumber> = [],
 
   // The low readings that nodes took, by round and then by sensor.
@@ -56,6 +57,9 @@ pub fn Summary.add_round(edit self, simulation: Simulation) {
     }
   }
 
+  // Nor does it pass if any node's disagreement is unexplained, whatever the others found.
+  claim if @unwatched.is_empty() { simulation.is_explained_to_all() }
+
   // No low reading that a node took is left out, or forgotten.
   claim every low in old @taken { @taken.has(low) }
   claim every node in simulation.nodes {
@@ -76,9 +80,9 @@ pub fn Summary.add_round(edit self, simulation: Simulation) {
     @shown.add_all(shown)
   }
 
-  if not simulation.plan.ring.sensors().all(sensor => is_found_warm(sensor, simulation)) {
-    @unwatched.push(simulation.round)
-  }
+  is_watched = simulation.plan.ring.sensors().all(sensor => is_found_warm(sensor, simulation))
+    and not simulation.nodes.any(node => is_unexplained(node, simulation))
+  if not is_watched { @unwatched.push(simulation.round) }
 }
 
 fn low_taken(node: Node, round: RoundNumber) -> LowReading? {
@@ -110,6 +114,13 @@ fn is_found_warm(sensor: Sensor, simulation: Simulation) -> Bool {
   simulation.nodes.any(
     node => node.watch is some(watch) and watch.is_warm(sensor, simulation.round)
   )
+}
+
+// A node that's down, or that missed the round, prints no diagnosis.
+fn is_unexplained(node: Node, simulation: Simulation) -> Bool {
+  not simulation.is_down(node.sensor)
+    and node.evidence.round == simulation.round
+    and explanations.allowed(node.ring, node.evidence).is_empty()
 }
 
 pub fn Summary.salt(self) -> Salt {
