@@ -885,6 +885,79 @@ test "the quiet line orders readings below zero by their values" with scenarios 
   )
 }
 
+test "quiet sensors that read far apart get a line for each stretch" with scenarios {
+  expect_output(
+    "-t 3 --brief --down 1 --down 2 565,565,400,400,400,400,400,565,565,565,565,565",
+    """
+      Round 1, nodes 1, 2: down
+
+      Round 1, nodes 3-12: explained by faults in 6 and 7, or faults in 7 and 8, or faults in 8 and 9
+      sensor  reading  standing   in dispute with
+           1  missing  undecided
+           2  missing  undecided
+           6   400.00  undecided  8
+           7   400.00  undecided  8, 9
+           8   565.00  undecided  6, 7
+           9   565.00  undecided  7
+      quiet: 3-5 (400.00)
+      quiet: 10-12 (565.00)
+      """,
+  )
+}
+
+test "a difference of exactly the tolerance keeps one quiet line" with scenarios {
+  expect_watch(
+    "--brief --down 5 300,301,301,301,301,302,303,302,301 300,301,301,301,301,302,303.01,302,301",
+    exit_code: 5,
+    expected: """
+      Round 1, nodes 1-4, 6-9: no disagreement heard of
+      sensor  reading  standing   in dispute with
+           5  missing  undecided
+      quiet: 1-4, 6-9 (300.00 to 303.00)
+      unwatched: 5
+
+      Round 1, node 5: down
+
+      Round 2, nodes 1-4, 6-9: no disagreement heard of
+      sensor  reading  standing   in dispute with
+           5  missing  undecided
+      quiet: 1-4 (300.00 to 301.00)
+      quiet: 6-9 (301.00 to 303.01)
+      unwatched: 5
+
+      Round 2, node 5: down
+
+      Salt: not fully watched in rounds 1, 2
+      """,
+  )
+}
+
+// Nodes 2 and 5 miss the measuring. The last stretch's own readings are over the tolerance apart.
+test "a stretch may be one sensor, isn't cut further, and ends at the last sensor" with scenarios {
+  expect_output(
+    "-t 3 --brief --down 2:1 --down 5:1 300,0,302,303,0,305,304,302,301,300",
+    """
+      Round 1, nodes 1-10: no disagreement heard of
+      sensor  reading  standing   in dispute with
+           2  missing  undecided
+           5  missing  undecided
+      quiet: 1 (300.00)
+      quiet: 3, 4 (302.00 to 303.00)
+      quiet: 6-10 (300.00 to 305.00)
+      """,
+  )
+}
+
+test "quiet readings may be as far apart as any two numbers" with scenarios {
+  top = "92233720368547758.07"
+  missed = "--down 1:1 --down 2:1 --down 6:1 --down 7:1"
+  with_tool(() => {
+    expect run_command(
+      "-t 3 --brief {missed} 0,0,{top},{top},{top},0,0,-{top},-{top},-{top}"
+    ).stdout.ends_with("\nquiet: 3-5 ({top})\nquiet: 8-10 (-{top})\n\n")
+  })
+}
+
 test "the help shows --brief" with scenarios {
   with_tool(() => {
     expect run_command("--help").stdout.contains("\n  --brief  ")
