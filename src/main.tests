@@ -5,7 +5,9 @@ import server/scenarios { CommandResult, run_command }
 import ./lies { Lie }
 import ./model { Had, Played }
 import ./printed { Watched, read_rounds, read_watched }
-import ./runs { Run, random_blackout_run, random_cold_run, random_patch_run, random_run }
+import ./runs {
+  Run, random_blackout_run, random_cold_run, random_patch_run, random_run, random_slope_run,
+}
 import ./shortened { shorten }
 
 fn with_tool(scene: fn()) { scenarios.run(main, autostart: false, scene) }
@@ -968,7 +970,8 @@ test "the help shows --brief" with scenarios {
 fn checked_brief(run: Run) -> Text {
   whole = run_command(command_line(run))
   brief = run_command("--brief {command_line(run)}")
-  expect brief == CommandResult { exit_code: whole.exit_code, stdout: shorten(whole.stdout) }
+  expected = shorten(whole.stdout, run.plan.ring.tolerance)
+  expect brief == CommandResult { exit_code: whole.exit_code, stdout: expected }
   brief.stdout
 }
 
@@ -979,12 +982,22 @@ test "--brief cuts down the tables of any run, and changes nothing else" (seed: 
   with_tool(() => { _ = checked_brief(run) })
 }
 
+test "on any slope, readings that are far apart share a quiet line only within a stretch" (
+  seed: Int,
+) with scenarios {
+  var rng = random.new(seed)
+  run = random_slope_run(edit rng)
+  with_tool(() => { _ = checked_brief(run) })
+}
+
 test "the drawn brief runs reach every kind of table" with scenarios {
   with_tool(() => {
     var rng = random.new(1), output = ""
     for _ in 0..15 {
       output += checked_brief(random_run(edit rng)) + checked_brief(random_cold_run(edit rng))
     }
+
+    for _ in 0..5 { output += checked_brief(random_slope_run(edit rng)) }
 
     sections = output.split_text("\n\n").list()
     for has_rows in [false, true] {
@@ -995,7 +1008,7 @@ test "the drawn brief runs reach every kind of table" with scenarios {
       }
     }
 
-    for words in ["UNEXPLAINED", "missed this round", ": down", " to ", ")\nALARM"] {
+    for words in ["UNEXPLAINED", "missed this round", ": down", " to ", ")\nALARM", ")\nquiet"] {
       expect output.contains(words)
     }
   })

@@ -134,3 +134,26 @@ pub fn random_patch_run(edit rng: random.Rng) -> Run {
 
   Run { plan, rounds }
 }
+
+// Two rounds in which the salt's temperature drifts around the ring, while some nodes miss the
+// measuring. So sensors that are in no dispute may still read far apart.
+pub fn random_slope_run(edit rng: random.Rng) -> Run {
+  ring = Ring { size: rng.between(6, 14), tolerance: 2 }
+  var plan = Plan { ring, ticks_per_round: 5 }, rounds = List<List<Celsius>>()
+  for at in 0..2 {
+    first = 5 * at + 1
+    for sensor in rng.sample(ring.sensors(), rng.below(4)) {
+      plan.outages.push(Outage { sensor, first, last: first })
+    }
+
+    var readings = List<Celsius>(), level = 300_00
+    for _ in 0..ring.size {
+      level += rng.between(-1, 1) * 1_00
+      readings.push(Celsius.units(level))
+    }
+
+    rounds.push(readings)
+  }
+
+  Run { plan, rounds }
+}

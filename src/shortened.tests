@@ -5,7 +5,7 @@ import ./ring { Celsius }
 data Row { number: Int, reading: Text, standing: Text, opponents: Text }
 
 // Only the tables change. Every other line stays as it is, where it is.
-pub fn shorten(output: Str) -> Text {
+pub fn shorten(output: Str, tolerance: Celsius) -> Text {
   var shortened = "", rows = List<Row>()
   for line in output.lines() {
     words = line.words().list()
@@ -19,7 +19,7 @@ pub fn shorten(output: Str) -> Text {
       })
     } else {
       shortened.add(table_of(rows.filter(row => is_kept(row))))
-      shortened.add(quiet_line(rows.filter(row => not is_kept(row))))
+      shortened.add(quiet_lines(rows.filter(row => not is_kept(row)), tolerance))
       shortened.add("{line}\n")
       rows.clear()
     }
@@ -47,9 +47,26 @@ fn table_of(rows: [Row]) -> Text {
   text
 }
 
+fn value_of(row: Row) -> Celsius { Celsius.read(row.reading) else panic("no reading: {row}") }
+
+// If any two readings are too far apart, a line ends at each row whose next number isn't quiet.
+fn quiet_lines(rows: [Row], tolerance: Celsius) -> Text {
+  is_split = rows.any(a => rows.any(b => value_of(a) - value_of(b) > tolerance))
+  var text = "", line = List<Row>()
+  for row in rows {
+    line.push(row)
+    if is_split and not rows.any(next => next.number == row.number + 1) {
+      text.add(quiet_line(line))
+      line.clear()
+    }
+  }
+
+  text + quiet_line(line)
+}
+
 fn quiet_line(rows: [Row]) -> Text {
   if rows.is_empty() { return "" }
-  by_value = rows.sorted_by(row => Celsius.read(row.reading) else panic("no reading: {row}"))
+  by_value = rows.sorted_by(row => value_of(row))
   var ends: List<Text> = [by_value[0].reading, by_value[rows.size - 1].reading]
   ends.dedup()
   "quiet: {list_of(rows.map(row => row.number))} ({ends.join(" to ")})\n"
