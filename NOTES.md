@@ -1,10 +1,7 @@
 # Notes
 
 ## Open questions
-- Should `--brief` shorten the table of an unexplained round? Its sensors are neither faulty nor
-  undecided, so the ticket's words would fold those in no dispute into the quiet line. That would
-  hide readings, against rule 4 and SPEC.md's "all readings shown", and the middle of a wide cold
-  spot is in no dispute. So that table is printed whole.
+None.
 
 ## Rules that must always hold
 Rules 2, 3 and 7 suppose that sound neighbors read within the tolerance of each other. That isn't so
@@ -29,7 +26,7 @@ at a real cold spot, which is what the alarms are for.
 11. `--brief` changes no headline, no line from `--cold` and no exit code, for the same seed, and the
     same nodes share a table. Without it, no row is left out.
 12. With `--brief`, every sensor appears once under each headline that has a table without it: in
-    its row, or in the quiet line.
+    its row, or in one quiet line.
 13. With `--cold`, every low reading that a node took is printed in an alarm line, and the run exits
     with 4, unless output is lost.
 
@@ -79,5 +76,7 @@ Alarms, with `--cold`:
 Short tables, with `--brief`:
 - A row is left out only if its sensor is cleared and in no dispute. An unexplained round clears
   nobody, so it keeps every row.
-- A low reading doesn't keep a row. It counts in the quiet line's range, and `--cold` gives its alarm.
+- A low reading doesn't keep a row. It counts in its quiet line's range, and `--cold` gives its alarm.
+- A stretch of quiet sensors keeps one line, even if its own readings differ by more than the
+  tolerance.
 - Where these rules speak of a node's table, they mean the whole one, before it's shortened.

@@ -42,7 +42,7 @@ A healthy round, and then a cold patch that no two faults explain, on a slow net
 |-|-|
 | `-t`, `--tolerance DEGREES` | How far apart two readings may be, and still agree. Required |
 | `--cold DEGREES` | Raise an alarm for a reading below this. See below |
-| `--brief` | Put the sensors that are cleared and in no dispute on one line. See below |
+| `--brief` | Show just the range of the sensors that are cleared and in no dispute. See below |
 | `--ticks N` | How long a round lasts, 40 by default. In a tick, each node sends all that it knows to its neighbors |
 | `--loss PERCENT`, `--delay TICKS` | The share of messages that's lost, and the longest that one takes |
 | `--down 4:10-20` | Node 4 has no power for ticks 10 to 20, and then restarts. Also `4:10`, `4:10-` and `4`. Ticks count from 1 through the whole run, so round 2 begins at tick 41 by default |
@@ -75,10 +75,16 @@ rest share one line, with the lowest and the highest of their readings.
          5   564.00  cleared   3
     quiet: 6, 7 (565.00 to 566.25)
 
+If those two differ by more than the tolerance, each stretch of consecutive numbers gets a line of
+its own. A stretch may be one sensor, and doesn't run on from the last sensor to sensor 1.
+
+    quiet: 3-5 (400.00)
+    quiet: 10-12 (565.00)
+
 - **An unexplained disagreement keeps its whole table,** since the middle of a wide cold spot is in
   no dispute.
 - **Quiet doesn't mean warm.** A low reading is quiet if its sensor is cleared and in no dispute.
-  With `--cold`, its alarm comes below the quiet line.
+  With `--cold`, its alarm comes below the quiet lines.
 
 ## Cold salt
 With `--cold DEGREES`, a reading below that is **low**. A node raises an alarm as soon as it takes or
@@ -190,8 +196,8 @@ Proved with `--cold`, however many instruments are faulty, and whatever is lost,
   round some explanation fitted for every node that had a table.
 
 Proved with `--brief`:
-- The rule for the quiet line picks exactly the sensors that are cleared and in no dispute.
-- That line never stands for a missing reading, a sensor that's called faulty, or any sensor of an
+- The rule for the quiet lines picks exactly the sensors that are cleared and in no dispute.
+- A quiet line never stands for a missing reading, a sensor that's called faulty, or any sensor of an
   unexplained round.
 
 Only tested:
@@ -203,9 +209,9 @@ Only tested:
   healthy run does end with 0.
 - That no row is left out without `--brief`, and that with it, every faulty, undecided or disputed
   sensor's row is printed.
-- That `--brief` shows each sensor once, gives the right range, and changes no headline, line from
-  `--cold` or exit code, nor which nodes share a table. On drawn runs, its output is compared with the
-  full output as a plain model cuts it down (src/shortened.tests).
+- That `--brief` shows each sensor once, gives the right stretches and ranges, and changes no
+  headline, line from `--cold` or exit code, nor which nodes share a table. On drawn runs, its output
+  is compared with the full output as a plain model cuts it down (src/shortened.tests).
 - The command line, the other exit codes, the alarm lines and the last line, and that what's printed
   for a node is its own diagnosis, with its readings even when nothing fits. On drawn runs, the
   output is read back and compared with a plain model of the rules (src/model.tests). On a perfect

@@ -18,7 +18,7 @@ data Options {
   rounds: Rounds,        // for each round, what sensors 1, 2, 3... read, as in 565,566.5,564
   tolerance: Tolerance,  // how far apart two neighbors' readings may be, and still agree
   cold: Celsius?,        // raise an alarm for a reading below this
-  brief: Bool,           // put the sensors that are cleared and in no dispute on one line
+  brief: Bool,           // show just the range of the sensors that are cleared and in no dispute
   ticks: Ticks = 40,     // how long a round lasts; each node gossips once in a tick
   loss: Percent = 0,     // the share of messages that the network loses
   delay: Ticks = 1,      // the longest that a message takes

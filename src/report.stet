@@ -9,7 +9,7 @@ import ./simulation { Simulation }
 import ./summary { Salt }
 import ./watch { Watch }
 
-// Whether a table has every sensor's row, or gives the routine ones one line between them.
+// Whether a table has every sensor's row, or gives just the range of the routine ones.
 pub type Detail = full | brief
 
 // What each node concludes at the end of the latest round. Nodes that say the same share a table.
@@ -32,8 +32,8 @@ pub fn describe_round(simulation: Simulation, detail: Detail) -> Text {
 }
 
 fn describe_node(node: Node, simulation: Simulation, detail: Detail) -> Text {
-  // The quiet line never hides a missing reading, a sensor that has to be faulty, or any reading
-  // of a round that nothing explains.
+  // A quiet line never hides a missing reading, a sensor that has to be faulty, or any reading of
+  // a round that nothing explains.
   claim before quiet_line(quiet, _) {
     every sensor in quiet {
       node.evidence.readings.has(sensor) and any explanation: Explanation {
@@ -62,7 +62,7 @@ fn describe_view(ring: Ring, evidence: Evidence, found: Diagnosis, detail: Detai
 
   quiet = quiet_sensors(ring, evidence, found, detail)
   kept = ring.sensors().filter(sensor => not quiet.has(sensor))
-  "{headline}\n{sensor_table(kept, evidence, found)}{quiet_line(quiet, evidence)}"
+  "{headline}\n{sensor_table(kept, evidence, found)}{quiet_lines(quiet, ring, evidence)}"
 }
 
 spec fn is_in_dispute(sensor: Sensor, evidence: Evidence) -> Bool {
@@ -128,12 +128,26 @@ fn sensor_table(sensors: [Sensor], evidence: Evidence, found: Diagnosis) -> Text
   unicode.format_table(rows, [:right, :right])
 }
 
+// One range for readings that are far apart wouldn't say which sensors are the cold ones.
+fn quiet_lines(quiet: [Sensor], ring: Ring, evidence: Evidence) -> Text {
+  if quiet.is_empty() { return "" }
+  (lowest, highest) = reading_range(quiet, evidence)
+  if ring.readings_agree(lowest, highest) { return quiet_line(quiet, evidence) }
+  stretches(quiet).map(stretch => quiet_line(stretch, evidence)).join("")
+}
+
 fn quiet_line(quiet: [Sensor], evidence: Evidence) -> Text {
-  // A quiet sensor is cleared, so it has a reading.
-  readings = quiet.map(sensor => evidence.readings[sensor])
-  (some(lowest), some(highest)) = (readings.min(), readings.max()) else return ""
+  (lowest, highest) = reading_range(quiet, evidence)
   range = if lowest == highest { "{lowest}" } else { "{lowest} to {highest}" }
   "quiet: {number_list(quiet)} ({range})\n"
+}
+
+fn reading_range(quiet: [Sensor], evidence: Evidence) -> (Celsius, Celsius) {
+  // A quiet sensor is cleared, so it has a reading.
+  readings = quiet.map(sensor => evidence.readings[sensor])
+  (some(lowest), some(highest)) =
+    (readings.min(), readings.max()) else panic("a quiet line has at least one sensor")
+  (lowest, highest)
 }
 
 // The lines below a node's table. `found` is none if it missed the round, and so has no table.
@@ -194,24 +208,32 @@ test round_list {
   [1, 2, 3, 5] => "rounds 1-3, 5"
 }
 
-// Lists each sensor once, in order, and shortens runs of three or more, as in "1-4, 6, 7".
-fn number_list(sensors: [Sensor]) -> Text {
-  var runs = List<List<Int>>()
-  for sensor in Set.of(sensors).keys().sorted() {
-    number = sensor + 1
-    if edit runs.last() is some(run) and run.last() == number - 1 {
-      run.push(number)
+// Cuts a list wherever a sensor isn't the next number after the one before it.
+fn stretches(sensors: [Sensor]) -> List<List<Sensor>> {
+  claim every stretch in result {
+    every sensor in stretch { sensors.has(sensor) }
+  }
+
+  var found = List<List<Sensor>>()
+  for sensor in sensors {
+    if edit found.last() is some(stretch) and stretch[stretch.size - 1] + 1 == sensor {
+      stretch.push(sensor)
     } else {
-      runs.push([number])
+      found.push([sensor])
     }
   }
 
-  runs
-    .map(run => {
-      if run.size >= 3 {
-        "{run[0]}-{run[run.size - 1]}"
+  found
+}
+
+// Lists each sensor once, in order, and shortens stretches of three or more, as in "1-4, 6, 7".
+fn number_list(sensors: [Sensor]) -> Text {
+  stretches(Set.of(sensors).keys().sorted())
+    .map(stretch => {
+      if stretch.size >= 3 {
+        "{stretch[0] + 1}-{stretch[stretch.size - 1] + 1}"
       } else {
-        run.map(number => "{number}").join(", ")
+        stretch.map(sensor => "{sensor + 1}").join(", ")
       }
     })
     .join(", ")
