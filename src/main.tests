@@ -195,6 +195,22 @@ test "on a bad network, the command plays the run that its options describe" (se
   })
 }
 
+fn round_length(size: Size, options: [Str]) -> Int {
+  readings = List.filled(size, "565").join(",")
+  make_plan(cli.parse<Options>(program, ["-t", "3", readings[..]] + options)).ticks_per_round
+}
+
+test round_length {
+  3, []                  => 40
+  80, []                 => 40
+  81, []                 => 41
+  82, []                 => 41
+  100, []                => 50
+  1001, []               => 501
+  3, ["--ticks", "1"]    => 1
+  100, ["--ticks", "40"] => 40
+}
+
 table Mistake   | arguments: Str                    | message: Str {
   no_tolerance  | "1,2,3"                           | "--tolerance is needed"
   negative      | "-t -1 1,2,3"                     | "--tolerance: can't be negative"
