@@ -125,6 +125,20 @@ test "gossip gets past two dead nodes" {
   }
 }
 
+// The default length of a round relies on this.
+test "gossip gets past any two dead nodes in half as many ticks as there are sensors" {
+  size = each(5..=14)
+  readings = readings_with(size, [2])
+  for second in 1..size {
+    outages: List<Outage> = [Outage { sensor: 0 }, Outage { sensor: second }]
+    plan = Plan { ..plan_for(size), ticks_per_round: size.ceil_div(2), outages }
+    for node in run(plan, [readings]).nodes {
+      if node.sensor == 0 or node.sensor == second { continue }
+      expect node.evidence == honest(readings, silent: [0, second])
+    }
+  }
+}
+
 // What node 7 of eight concludes. It's never one of the liars.
 fn verdict_despite(lies: List<Lie>, cold: [Int] = [], outages: List<Outage> = []) -> Text {
   run(Plan { ..plan_for(8), lies, outages }, [readings_with(8, cold)]).conclusions()[7]

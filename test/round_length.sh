@@ -33,3 +33,14 @@ Round 2, nodes 1-81: no disagreement heard of
 quiet: 1-81 (565.00)
 
 END
+
+# Whatever the size, and wherever two nodes are dead, every other node hears it all in time.
+for size in 80 82 83 84 85 97 110; do
+  for dead in 2 3 4 $((size / 2)) "$size"; do
+    "$PROGRAM" -t 3 --brief --down 1 --down "$dead" "$(ring "$size" 5)" > out
+    if [ "$(grep -c '^Round' out)" != 2 ] || [ "$(grep -c missing out)" != 2 ]; then
+      echo "$size sensors, with 1 and $dead dead: the live nodes don't share one whole table" >&2
+      exit 1
+    fi
+  done
+done
