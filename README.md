@@ -43,9 +43,9 @@ A healthy round, and then a cold patch that no two faults explain, on a slow net
 | `-t`, `--tolerance DEGREES` | How far apart two readings may be, and still agree. Required |
 | `--cold DEGREES` | Raise an alarm for a reading below this. See below |
 | `--brief` | Show just the range of the sensors that are cleared and in no dispute. See below |
-| `--ticks N` | How long a round lasts, 40 by default. In a tick, each node sends all that it knows to its neighbors |
+| `--ticks N` | How long a round lasts. By default it's 40, or half the number of sensors rounded up, whichever is more. In a tick, each node sends all that it knows to its neighbors |
 | `--loss PERCENT`, `--delay TICKS` | The share of messages that's lost, and the longest that one takes |
-| `--down 4:10-20` | Node 4 has no power for ticks 10 to 20, and then restarts. Also `4:10`, `4:10-` and `4`. Ticks count from 1 through the whole run, so round 2 begins at tick 41 by default |
+| `--down 4:10-20` | Node 4 has no power for ticks 10 to 20, and then restarts. Also `4:10`, `4:10-` and `4`. Ticks count from 1 through the whole run, so with rounds of 40, round 2 begins at tick 41 |
 | `--accuse 3:4`, `--vouch 3:4` | Sensor 3 always says that it disagrees, or agrees, with sensor 4. `3` alone means all its neighbors. Given both, it picks one for each message |
 | `--seed N` | Picks the random events. The same command always prints the same |
 
@@ -53,10 +53,12 @@ It exits with 2 for a wrong argument, and with 3 if the diagnosis couldn't be wr
 without `--cold`, it exits with 0 whatever the diagnosis.
 
 Neighbors take a tick to swap readings, and their verdicts then travel two sensors a tick at best.
-So a ring of over 157, or a bad network, needs more `--ticks`. Two dead nodes side by side make
-reports go the long way round, which takes up to twice as long. A round with 100 sensors takes under
-a second, one with 300 up to 15 seconds, and one with 500 up to about 100. `--cold` can make that
-about twice as long.
+Two dead nodes side by side make reports go the long way round, which takes up to twice as long. The
+default round allows for that, so 80 sensors get 40 ticks, and 81 get 41. A bad network, or more dead
+nodes, may still need more `--ticks`.
+
+A round with 100 sensors takes under a second, one with 300 up to 15 seconds, and one with 500 up to
+about 100. `--cold` can make that about twice as long.
 
 ## Short tables
 With `--brief`, a table keeps the row of each sensor that's faulty, undecided or in a dispute. The
@@ -201,8 +203,9 @@ Proved with `--brief`:
   unexplained round.
 
 Only tested:
-- That the reports do get through, and how soon. A network that delivered nothing would meet every
-  claim above. A node that's down at a round's first tick has no reading or true verdicts to report.
+- That the reports do get through, and how soon, as within the default round past two dead nodes. A
+  network that delivered nothing would meet every claim above. A node that's down at a round's first
+  tick has no reading or true verdicts to report.
 - The rates of loss and delay, which ticks an outage covers, that a node that's down hears nothing
   and forgets the gossip, and that a liar does tell its lies.
 - That `--cold` changes no table, that an alarm shows a reading which was really given, and that a

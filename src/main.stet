@@ -19,13 +19,18 @@ data Options {
   tolerance: Tolerance,  // how far apart two neighbors' readings may be, and still agree
   cold: Celsius?,        // raise an alarm for a reading below this
   brief: Bool,           // show just the range of the sensors that are cleared and in no dispute
-  ticks: Ticks = 40,     // how long a round lasts; each node gossips once in a tick
-  loss: Percent = 0,     // the share of messages that the network loses
-  delay: Ticks = 1,      // the longest that a message takes
-  down: List<Down>,      // cut a node's power for these ticks of the run, as in 4:10-20
-  accuse: List<Tests>,   // make a sensor always disagree, with one neighbor (3:4) or all (3)
-  vouch: List<Tests>,    // make it always agree; with --accuse too, it says either at random
-  seed: Int = 1,         // picks the run's random events
+
+  // how long a round lasts; each node gossips once in a tick
+  // (by default 40, or half the number of sensors rounded up, whichever is more;
+  // a bad network, or more than two dead nodes, may still need more)
+  ticks: Ticks?,
+
+  loss: Percent = 0,    // the share of messages that the network loses
+  delay: Ticks = 1,     // the longest that a message takes
+  down: List<Down>,     // cut a node's power for these ticks of the run, as in 4:10-20
+  accuse: List<Tests>,  // make a sensor always disagree, with one neighbor (3:4) or all (3)
+  vouch: List<Tests>,   // make it always agree; with --accuse too, it says either at random
+  seed: Int = 1,        // picks the run's random events
 }
 
 Options is cli.Cli {
@@ -38,6 +43,10 @@ Options is cli.Cli {
   accuse as "--accuse SENSOR:NEIGHBOR",
   vouch as "--vouch SENSOR:NEIGHBOR"
 }
+
+// Reports travel two sensors a tick, and two dead nodes side by side send them right round the
+// ring.
+fn default_ticks(size: Size) -> Ticks { max(40, size.ceil_div(2)) }
 
 fn make_plan(options: Options) -> Plan {
   claim if succeeds { result.cold == options.cold }
@@ -65,7 +74,7 @@ fn make_plan(options: Options) -> Plan {
 
   Plan {
     ring,
-    ticks_per_round: options.ticks,
+    ticks_per_round: options.ticks else default_ticks(size),
     conditions: Conditions { loss: options.loss, max_delay: options.delay },
     outages,
     lies,

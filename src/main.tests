@@ -982,6 +982,17 @@ test "the help shows --brief" with scenarios {
   })
 }
 
+test "the help gives the default length of a round, and says that it may not be enough"
+    with scenarios {
+  with_tool(() => {
+    help = run_command("--help").stdout.words().list().join(" ")
+    expect help.contains(
+      "by default 40, or half the number of sensors rounded up, whichever is more"
+    )
+    expect help.contains("a bad network, or more than two dead nodes, may still need more")
+  })
+}
+
 // Returns what the run prints with --brief, having compared it with the same run without.
 fn checked_brief(run: Run) -> Text {
   whole = run_command(command_line(run))

@@ -10,15 +10,16 @@ test "$(grep Round out)" = 'Round 1, nodes 1-100: explained by faults in 10 and 
 test "$(awk '$3 == "faulty" { print $1 }' out | paste -sd, -)" = 10,70
 test "$(grep -c cleared out)" = 98
 
-# The largest ring that every report crosses in a round of the default length.
+# The largest ring that every report crosses in a round of 40 ticks.
 readings=$(seq 157 | awk '{ print ($1 == 1) ? 400 : 565 }' | paste -sd, -)
-"$PROGRAM" --tolerance 3 "$readings" > out
+"$PROGRAM" --tolerance 3 --ticks 40 "$readings" > out
 test "$(grep Round out)" = 'Round 1, nodes 1-157: explained by a fault in 1'
 
-# On that ring, every node holds its alarm through a round in which the cold sensor is down.
+# On that ring, every node holds its alarm through a round in which the cold sensor is down. A round
+# has 79 ticks by default.
 warm=$(seq 157 | awk '{ print 565 }' | paste -sd, -)
 code=0
-"$PROGRAM" --tolerance 3 --cold 500 --down 1:41-80 "$readings" "$warm" "$warm" > out || code=$?
+"$PROGRAM" --tolerance 3 --cold 500 --down 1:80-158 "$readings" "$warm" "$warm" > out || code=$?
 test "$code" = 4
 grep -v -e '^sensor' -e '^ ' -e '^$' out > lines
 diff - lines <<END
@@ -34,7 +35,7 @@ END
 
 # With --brief, the same run is short enough to read whole.
 code=0
-"$PROGRAM" --tolerance 3 --cold 500 --down 1:41-80 --brief "$readings" "$warm" "$warm" > out || code=$?
+"$PROGRAM" --tolerance 3 --cold 500 --down 1:80-158 --brief "$readings" "$warm" "$warm" > out || code=$?
 test "$code" = 4
 diff - out <<END
 Round 1, nodes 1-157: explained by a fault in 1
