@@ -231,6 +231,30 @@ test "a mistake in the arguments is refused" with scenarios {
   expect_refusal(mistake.arguments, mistake.message)
 }
 
+test "a second limit doesn't replace the first" with scenarios {
+  expect_refusal("-t 3 --cold 290 --cold 200 250,250,250", "--cold was given twice")
+}
+
+test "no option that takes one value can be given twice, even with the same value" with scenarios {
+  option = each("--tolerance", "--cold", "--ticks", "--loss", "--delay", "--seed")
+  second = each(" 3", "=3", " 4")
+  tolerance = if option == "--tolerance" { "" } else { " -t 3" }
+  expect_refusal("{option} 3 1,2,3{tolerance} {option}{second}", "{option} was given twice")
+}
+
+test "the tolerance can't be given twice, in either spelling" with scenarios {
+  twice = each("-t 3 -t 3", "-t3 --tolerance 3", "--tolerance 3 -t 4")
+  expect_refusal("{twice} 1,2,3", "--tolerance was given twice")
+}
+
+test "--brief, outages and lies can be repeated" with scenarios {
+  option = each("--brief", "--down 2", "--accuse 1:2", "--vouch 3")
+  with_tool(() => {
+    once = run_command("-t 3 {option} 1,2,9,2,1")
+    expect once.exit_code == 0 and run_command("-t 3 {option} {option} 1,2,9,2,1") == once
+  })
+}
+
 // Checks a run that watches for salt below 290.
 fn expect_watch(arguments: Str, exit_code: u8, expected: Str) {
   with_tool(() => {
