@@ -49,6 +49,9 @@ A healthy round, and then a cold patch that no two faults explain, on a slow net
 | `--accuse 3:4`, `--vouch 3:4` | Sensor 3 always says that it disagrees, or agrees, with sensor 4. `3` alone means all its neighbors. Given both, it picks one for each message |
 | `--seed N` | Picks the random events. The same command always prints the same |
 
+`--down`, `--accuse` and `--vouch` can be repeated. Any other option that takes a value is refused if
+it's given twice, even with the same value.
+
 It exits with 2 for a wrong argument, and with 3 if the diagnosis couldn't be written. Otherwise,
 without `--cold`, it exits with 0 whatever the diagnosis.
 

@@ -139,7 +139,7 @@ fn play(plan: Plan, rounds: [Readings], detail: Detail) -> u8 {
 }
 
 fn main() -> u8 {
-  options = cli.read<Options>(program) catch e { return cli.report(e) }
+  options = cli.read<Options>(program, reject_repeats: true) catch e { return cli.report(e) }
   plan = make_plan(options) catch e { return cli.report(e) }
   detail: Detail = if options.brief { :brief } else { :full }
   play(plan, options.rounds, detail) catch e {
