@@ -1,4 +1,7 @@
 # Reviews
+Each review describes the program as it was then. Gaps 1, 2, 3, 10 and 12 have since been mended, and
+so have the repeated options of gap 11. The owner has settled gap 7 as built, and left the rest as
+they are.
 
 ## 2027-01-07, after `--brief`
 **No bug found.**
