@@ -48,6 +48,33 @@ test "each round gets a diagnosis of its own" with scenarios {
   )
 }
 
+test "readings agree up to exactly the tolerance" with scenarios {
+  expect_output(
+    "-t 3 565,568,565,566,567,565,566 565,568.01,565,566,567,565,566",
+    """
+      Round 1, nodes 1-7: no disagreement heard of
+      sensor  reading  standing  in dispute with
+           1   565.00  cleared
+           2   568.00  cleared
+           3   565.00  cleared
+           4   566.00  cleared
+           5   567.00  cleared
+           6   565.00  cleared
+           7   566.00  cleared
+
+      Round 2, nodes 1-7: explained by a fault in 2, or faults in 1 and 3
+      sensor  reading  standing   in dispute with
+           1   565.00  undecided  2
+           2   568.01  undecided  1, 3
+           3   565.00  undecided  2
+           4   566.00  cleared
+           5   567.00  cleared
+           6   565.00  cleared
+           7   566.00  cleared
+      """,
+  )
+}
+
 test "an unexplained disagreement shows every reading, and blames nobody" with scenarios {
   expect_output(
     "-t 3 565,565,400,400,400,565,565,565",
@@ -62,6 +89,41 @@ test "an unexplained disagreement shows every reading, and blames nobody" with s
            6   565.00  -         4, 5
            7   565.00  -         5
            8   565.00  -
+      """,
+  )
+}
+
+test "a cold patch across the ring's join is unexplained too" with scenarios {
+  expect_output(
+    "-t 3 400,400,565,565,565,565,565,400",
+    """
+      Round 1, nodes 1-8: UNEXPLAINED DISAGREEMENT, which no two faulty instruments account for
+      sensor  reading  standing  in dispute with
+           1   400.00  -         3, 7
+           2   400.00  -         3, 4
+           3   565.00  -         1, 2
+           4   565.00  -         2
+           5   565.00  -
+           6   565.00  -         8
+           7   565.00  -         1, 8
+           8   400.00  -         6, 7
+      """,
+  )
+}
+
+test "when most of the ring is cold, the warm sensors get the blame" with scenarios {
+  expect_output(
+    "-t 3 400,400,400,400,400,565,565",
+    """
+      Round 1, nodes 1-7: explained by faults in 6 and 7
+      sensor  reading  standing  in dispute with
+           1   400.00  cleared   6, 7
+           2   400.00  cleared   7
+           3   400.00  cleared
+           4   400.00  cleared   6
+           5   400.00  cleared   6, 7
+           6   565.00  faulty    1, 4, 5
+           7   565.00  faulty    1, 2, 5
       """,
   )
 }
@@ -118,6 +180,33 @@ test "--accuse and --vouch bend the verdicts" with scenarios {
            3   565.00  cleared    1
            4   565.00  undecided  1, 2
            5   565.00  cleared    1
+      """,
+  )
+}
+
+test "two sensors that vouch for each other hide only their own dispute" with scenarios {
+  expect_output(
+    "-t 3 --vouch 3:4 --vouch 4:3 565,565,400,565,565,565,565",
+    """
+      Round 1, nodes 1, 2, 5-7: explained by a fault in 3
+      sensor  reading  standing  in dispute with
+           1   565.00  cleared   3
+           2   565.00  cleared   3
+           3   400.00  faulty    1, 2, 5
+           4   565.00  cleared
+           5   565.00  cleared   3
+           6   565.00  cleared
+           7   565.00  cleared
+
+      Round 1, nodes 3, 4: explained by a fault in 3
+      sensor  reading  standing  in dispute with
+           1   565.00  cleared   3
+           2   565.00  cleared   3
+           3   400.00  faulty    1, 2, 4, 5
+           4   565.00  cleared   3
+           5   565.00  cleared   3
+           6   565.00  cleared
+           7   565.00  cleared
       """,
   )
 }
@@ -211,19 +300,20 @@ test round_length {
   100, ["--ticks", "40"] => 40
 }
 
-table Mistake   | arguments: Str                    | message: Str {
-  no_tolerance  | "1,2,3"                           | "--tolerance is needed"
-  negative      | "-t -1 1,2,3"                     | "--tolerance: can't be negative"
-  tiny_ring     | "-t 1 1,2"                        | "a ring needs at least 3 sensors"
-  uneven_rounds | "-t 1 1,2,3 1,2,3,4"              | "every round needs the same number of readings"
-  over_100      | "-t 1 1,2,3 --loss 101"           | "--loss: has to be from 0 to 100"
-  no_such_node  | "-t 1 1,2,3 --down 4"             | "--down names a sensor that isn't in the ring"
-  no_such_liar  | "-t 1 1,2,3 --vouch 4"            | "a liar has to be in the ring"
-  too_far       | "-t 1 1,2,3,4,5,6 --accuse 1:4"   | "a sensor tests only the two nearest on each side"
-  no_ticks      | "-t 1 1,2,3 --ticks 0"            | "--ticks: has to be at least 1"
-  bad_cold      | "-t 3 --cold chilly 300,300,300"  | "--cold has to be a number with at most 2 decimal places"
-  fine_cold     | "-t 3 --cold 290.001 300,300,300" | "--cold has to be a number with at most 2 decimal places"
-  no_number     | "-t 1 1,,3"                       | "READINGS has to be numbers with at most two decimals and commas between, as in 565,566.5,564"
+table Mistake   | arguments: Str                              | message: Str {
+  no_tolerance  | "1,2,3"                                     | "--tolerance is needed"
+  negative      | "-t -1 1,2,3"                               | "--tolerance: can't be negative"
+  tiny_ring     | "-t 1 1,2"                                  | "a ring needs at least 3 sensors"
+  uneven_rounds | "-t 1 1,2,3 1,2,3,4"                        | "every round needs the same number of readings"
+  over_100      | "-t 1 1,2,3 --loss 101"                     | "--loss: has to be from 0 to 100"
+  no_such_node  | "-t 1 1,2,3 --down 4"                       | "--down names a sensor that isn't in the ring"
+  no_such_liar  | "-t 1 1,2,3 --vouch 4"                      | "a liar has to be in the ring"
+  too_far       | "-t 1 1,2,3,4,5,6 --accuse 1:4"             | "a sensor tests only the two nearest on each side"
+  too_far_equal | "-t 3 --accuse 1:4 565,565,565,565,565,565" | "a sensor tests only the two nearest on each side"
+  no_ticks      | "-t 1 1,2,3 --ticks 0"                      | "--ticks: has to be at least 1"
+  bad_cold      | "-t 3 --cold chilly 300,300,300"            | "--cold has to be a number with at most 2 decimal places"
+  fine_cold     | "-t 3 --cold 290.001 300,300,300"           | "--cold has to be a number with at most 2 decimal places"
+  no_number     | "-t 1 1,,3"                                 | "READINGS has to be numbers with at most two decimals and commas between, as in 565,566.5,564"
 }
 
 test "a mistake in the arguments is refused" with scenarios {
@@ -512,6 +602,144 @@ test "nodes with the same table and different alarms don't share it" with scenar
     output = run_command("--cold 290 {arguments}").stdout
     expect output.contains("Round 3, node 1: ") and output.contains("Round 3, nodes 2, 4, 5: ")
   })
+}
+
+test "a node that's down when the others lift an alarm still holds it" with scenarios {
+  expect_watch(
+    "--down 1:80 --down 3:81- 300,300,250,300,300 300,300,300,300,300 300,300,300,300,300",
+    exit_code: 4,
+    expected: """
+      Round 1, nodes 1-5: explained by a fault in 3
+      sensor  reading  standing  in dispute with
+           1   300.00  cleared   3
+           2   300.00  cleared   3
+           3   250.00  faulty    1, 2, 4, 5
+           4   300.00  cleared   3
+           5   300.00  cleared   3
+      ALARM at 3: cold or faulty (250.00 in round 1)
+
+      Round 2, node 1: down
+
+      Round 2, nodes 2-5: no disagreement heard of
+      sensor  reading  standing  in dispute with
+           1   300.00  cleared
+           2   300.00  cleared
+           3   300.00  cleared
+           4   300.00  cleared
+           5   300.00  cleared
+      all warm
+
+      Round 3, node 1: no disagreement heard of
+      sensor  reading  standing   in dispute with
+           1   300.00  cleared
+           2   300.00  cleared
+           3  missing  undecided
+           4   300.00  cleared
+           5   300.00  cleared
+      ALARM at 3: not lifted (250.00 in round 1)
+
+      Round 3, nodes 2, 4, 5: no disagreement heard of
+      sensor  reading  standing   in dispute with
+           1   300.00  cleared
+           2   300.00  cleared
+           3  missing  undecided
+           4   300.00  cleared
+           5   300.00  cleared
+      unwatched: 3
+
+      Round 3, node 3: down
+
+      Salt: ALARM in rounds 1, 3
+      """,
+  )
+}
+
+// This pins the order in which a seed's numbers are drawn, for the network and for the liar.
+test "a seed gives just this run, with loss, delay, a two-faced liar and a restart" with scenarios {
+  expect_watch(
+    "--ticks 4 --loss 25 --delay 3 --seed 11 --accuse 5:6 --vouch 5:6 --down 1:3 "
+      + "300,301,250,300,299,300 301,300,300,302,300,301",
+    exit_code: 4,
+    expected: """
+      Round 1, nodes 1, 3: explained by faults in 3 and 5, or faults in 3 and 6
+      sensor  reading  standing   in dispute with
+           1   300.00  cleared    3
+           2   301.00  cleared    3
+           3   250.00  faulty     1, 2, 4, 5
+           4   300.00  cleared    3
+           5   299.00  undecided  3, 6
+           6   300.00  undecided  5
+      ALARM at 3: cold or faulty (250.00 in round 1)
+      unwatched: 5, 6
+
+      Round 1, node 2: explained by faults in 2 and 5, or faults in 3 and 5, or faults in 3 and 6
+      sensor  reading  standing   in dispute with
+           1   300.00  cleared
+           2   301.00  undecided  3
+           3   250.00  undecided  2, 5
+           4   300.00  cleared
+           5   299.00  undecided  3, 6
+           6   300.00  undecided  5
+      ALARM at 3: cold or faulty (250.00 in round 1)
+      unwatched: 2, 5, 6
+
+      Round 1, nodes 4, 6: explained by faults in 3 and 5, or faults in 3 and 6
+      sensor  reading  standing   in dispute with
+           1   300.00  cleared
+           2   301.00  cleared    3
+           3   250.00  faulty     2, 4, 5
+           4   300.00  cleared    3
+           5   299.00  undecided  3, 6
+           6   300.00  undecided  5
+      ALARM at 3: cold or faulty (250.00 in round 1)
+      unwatched: 5, 6
+
+      Round 1, node 5: explained by faults in 3 and 5, or faults in 3 and 6
+      sensor  reading  standing   in dispute with
+           1   300.00  cleared
+           2   301.00  undecided  3
+           3   250.00  faulty     2, 4, 5
+           4   300.00  cleared    3
+           5   299.00  undecided  3, 6
+           6   300.00  undecided  5
+      ALARM at 3: cold or faulty (250.00 in round 1)
+      unwatched: 2, 5, 6
+
+      Round 2, nodes 1-3, 5: explained by a fault in 5, or a fault in 6
+      sensor  reading  standing   in dispute with
+           1   301.00  cleared
+           2   300.00  cleared
+           3   300.00  cleared
+           4   302.00  cleared
+           5   300.00  undecided  6
+           6   301.00  undecided  5
+      unwatched: 5, 6
+
+      Round 2, node 4: no disagreement heard of
+      sensor  reading  standing   in dispute with
+           1  missing  undecided
+           2   300.00  undecided
+           3   300.00  undecided
+           4   302.00  cleared
+           5   300.00  undecided
+           6  missing  undecided
+      ALARM at 3: not lifted (250.00 in round 1)
+      unwatched: 1, 2, 5, 6
+
+      Round 2, node 6: explained by a fault in 5, or a fault in 6
+      sensor  reading  standing   in dispute with
+           1   301.00  cleared
+           2   300.00  undecided
+           3  missing  undecided
+           4   302.00  cleared
+           5   300.00  undecided  6
+           6   301.00  undecided  5
+      ALARM at 3: not lifted (250.00 in round 1)
+      unwatched: 2, 5, 6
+
+      Salt: ALARM in rounds 1, 2
+      """,
+  )
 }
 
 fn expect_ending(arguments: Str, exit_code: u8, last_line: Str) {
@@ -902,6 +1130,31 @@ test "an unexplained disagreement shows every reading, even with --brief" with s
           10   565.00  -
       """,
   )
+}
+
+test "an unexplained round keeps its rows above its alarms" with scenarios {
+  expect_watch("--brief 565,565,250,250,248,250,250,565,565,565", exit_code: 4, expected: """
+    Round 1, nodes 1-10: UNEXPLAINED DISAGREEMENT, which no two faulty instruments account for
+    sensor  reading  standing  in dispute with
+         1   565.00  -         3
+         2   565.00  -         3, 4
+         3   250.00  -         1, 2
+         4   250.00  -         2
+         5   248.00  -
+         6   250.00  -         8
+         7   250.00  -         8, 9
+         8   565.00  -         6, 7
+         9   565.00  -         7
+        10   565.00  -
+    ALARM at 3: cold (250.00 in round 1)
+    ALARM at 4: cold (250.00 in round 1)
+    ALARM at 5: cold (248.00 in round 1)
+    ALARM at 6: cold (250.00 in round 1)
+    ALARM at 7: cold (250.00 in round 1)
+    unwatched: 1, 2, 8-10
+
+    Salt: ALARM in round 1
+    """)
 }
 
 test "a reading that's left out doesn't widen its column" with scenarios {
