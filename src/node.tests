@@ -1,4 +1,5 @@
 import ./samples { heard, honest, ring_of }
+import ./watch { LowReading }
 
 fn measured(sensor: Sensor, round: RoundNumber, reading: Celsius) -> Node {
   var node = Node(ring_of(8), sensor)
@@ -44,21 +45,21 @@ test "a restart forgets the gossip, and keeps the round's reading" {
 
 fn watchful() -> Node { Node(ring_of(5), 0, watch: Watch(290)) }
 
-fn Node.alarm(self, sensor: Sensor) -> Measurement? { (try @watch).alarm(sensor) }
+fn Node.alarm(self, sensor: Sensor) -> LowReading? { (try @watch).alarm(sensor) }
 
 test "a node raises an alarm as soon as it takes or hears a low reading" {
   var node = watchful()
   node.measure(Measurement { round: 1, reading: 250 })
-  expect node.alarm(0) == Measurement { round: 1, reading: 250 }
+  expect node.alarm(0) == LowReading { round: 1, sensor: 0, reading: 250 }
   node.receive(measured(1, 1, 260).evidence)
-  expect node.alarm(1) == Measurement { round: 1, reading: 260 }
+  expect node.alarm(1) == LowReading { round: 1, sensor: 1, reading: 260 }
 }
 
 test "a late low reading raises an alarm, and stays out of the table" {
   var node = watchful()
   node.measure(Measurement { round: 2, reading: 300 })
   node.receive(measured(1, 1, 250).evidence)
-  expect node.alarm(1) == Measurement { round: 1, reading: 250 }
+  expect node.alarm(1) == LowReading { round: 1, sensor: 1, reading: 250 }
   expect node.evidence == measured(0, 2, 300).evidence
 }
 

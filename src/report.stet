@@ -7,7 +7,7 @@ import ./node { Node }
 import ./ring { Celsius, Ring, Sensor }
 import ./simulation { Simulation }
 import ./summary { Salt }
-import ./watch { Watch }
+import ./watch { LowReading, Watch }
 
 // Whether a table has every sensor's row, or gives just the range of the routine ones.
 pub type Detail = full | brief
@@ -157,7 +157,7 @@ fn describe_watch(node: Node, round: RoundNumber, found: Diagnosis?) -> Text {
   for sensor in node.ring.sensors() {
     if watch.alarm(sensor) is some(low) {
       words = alarm_words(sensor, watch, node.evidence, found)
-      lines.add(alarm_line(sensor, words, low.reading, low.round))
+      lines.add(alarm_line(low, words))
     } else if not watch.is_warm(sensor, round) {
       unwatched.push(sensor)
     }
@@ -167,8 +167,8 @@ fn describe_watch(node: Node, round: RoundNumber, found: Diagnosis?) -> Text {
   if lines.is_empty() { "all warm\n" } else { lines }
 }
 
-fn alarm_line(sensor: Sensor, words: Str, reading: Celsius, round: RoundNumber) -> Text {
-  "ALARM at {sensor + 1}: {words} ({reading} in round {round})\n"
+fn alarm_line(low: LowReading, words: Str) -> Text {
+  "ALARM at {low.sensor + 1}: {words} ({low.reading} in round {low.round})\n"
 }
 
 fn alarm_words(sensor: Sensor, watch: Watch, evidence: Evidence, found: Diagnosis?) -> Text {
@@ -188,7 +188,7 @@ fn alarm_words(sensor: Sensor, watch: Watch, evidence: Evidence, found: Diagnosi
 pub fn describe_salt(salt: Salt) -> Text {
   match salt {
     :alarm(rounds, never_shown) => {
-      lines = never_shown.map(low => alarm_line(low.sensor, "never shown", low.reading, low.round))
+      lines = never_shown.map(low => alarm_line(low, "never shown"))
       "{lines.join("")}Salt: ALARM in {round_list(rounds)}\n"
     }
     :not_fully_watched(rounds) => "Salt: not fully watched in {round_list(rounds)}\n"

@@ -2,10 +2,9 @@
 import ./evidence { RoundNumber }
 import ./explanations
 import ./node { Node }
-import ./ring { Celsius, Sensor }
+import ./ring { Sensor }
 import ./simulation { Simulation }
-
-pub data LowReading { round: RoundNumber, sensor: Sensor, reading: Celsius }
+import ./watch { LowReading }
 
 pub type Salt =
   | alarm(rounds: List<RoundNumber>, never_shown: List<LowReading>)
@@ -40,9 +39,7 @@ spec fn is_shown(low: LowReading, simulation: Simulation) -> Bool {
   any node in simulation.nodes {
     not simulation.is_down(node.sensor)
       and node.watch is some(watch)
-      and watch.alarm(low.sensor) is some(held)
-      and held.round == low.round
-      and held.reading == low.reading
+      and watch.alarm(low.sensor) == low
   }
 }
 
@@ -101,9 +98,7 @@ fn lows_shown(simulation: Simulation) -> Set<LowReading> {
     watch = node.watch else continue
     if simulation.is_down(node.sensor) { continue }
     for sensor in 0..node.ring.size {
-      if watch.alarm(sensor) is some(low) {
-        shown.add(LowReading { round: low.round, sensor, reading: low.reading })
-      }
+      if watch.alarm(sensor) is some(low) { shown.add(low) }
     }
   }
 

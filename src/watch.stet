@@ -1,8 +1,10 @@
 // One node's watch for cold salt. Unlike its evidence, this spans rounds, and is never gossiped.
 import ./diagnosis { Diagnosis }
 import ./evidence { Evidence, RoundNumber }
-import ./node { Measurement }
 import ./ring { Celsius, Sensor }
+
+// A reading below the limit for cold salt, with where and when it was taken.
+pub data LowReading { round: RoundNumber, sensor: Sensor, reading: Celsius }
 
 // An alarm isn't stored, but follows from the two maps. So it doesn't matter in which order a low
 // reading and a later round's warm one reach the node.
@@ -10,12 +12,12 @@ pub type Watch {
   pub readonly cold: Celsius,
 
   // For each sensor, the low reading of the latest round that the node has had one from.
-  pub readonly lows: Map<Sensor, Measurement>,
+  pub readonly lows: Map<Sensor, LowReading>,
 
   // For each sensor, the latest round in which the node found it warm.
   pub readonly warm_rounds: Map<Sensor, RoundNumber>,
 }
-  claim every _, low in @lows { low.reading < @cold }
+  claim every sensor, low in @lows { low.sensor == sensor and low.reading < @cold }
 
 // It has a low reading of the sensor from this round, or from a later one.
 pub spec fn Watch.has_low(self, sensor: Sensor, round: RoundNumber) -> Bool {
@@ -38,7 +40,7 @@ pub fn Watch.new(cold: Celsius) -> Watch { Watch { cold, lows: Map(), warm_round
 pub fn Watch.is_low(self, reading: Celsius) -> Bool { reading < @cold }
 
 // The low reading that holds an alarm on the sensor, if there is one.
-pub fn Watch.alarm(self, sensor: Sensor) -> Measurement? {
+pub fn Watch.alarm(self, sensor: Sensor) -> LowReading? {
   claim result is none or result == @lows.get(sensor)
 
   // A low reading holds an alarm, unless the sensor was found warm in a later round.
@@ -69,7 +71,7 @@ pub fn Watch.hear(edit self, message: Evidence) {
   for sensor, reading in message.readings {
     if not @is_low(reading) { continue }
     if @lows.get(sensor) is some(low) and low.round >= message.round { continue }
-    @lows[sensor] = Measurement { round: message.round, reading }
+    @lows[sensor] = LowReading { round: message.round, sensor, reading }
   }
 }
 

@@ -14,7 +14,7 @@ fn after_hearing(round: RoundNumber, reading: Celsius) -> Watch {
 }
 
 test "a reading below the limit raises an alarm, and one equal to it doesn't" {
-  expect after_hearing(1, 289.99).alarm(0) == Measurement { round: 1, reading: 289.99 }
+  expect after_hearing(1, 289.99).alarm(0) == LowReading { round: 1, sensor: 0, reading: 289.99 }
   expect after_hearing(1, 289.99).alarm(1) is none
   expect after_hearing(1, 290).alarm(0) is none
 }
@@ -24,7 +24,7 @@ test "an alarm shows the latest round's low reading, and not the lowest or the l
   watch.hear(reading_in(3, 280))
   watch.hear(reading_in(2, 250))
   watch.hear(reading_in(4, 300))
-  expect watch.alarm(0) == Measurement { round: 3, reading: 280 }
+  expect watch.alarm(0) == LowReading { round: 3, sensor: 0, reading: 280 }
 }
 
 test "only a cleared reading that isn't low lifts an alarm" {
@@ -51,5 +51,5 @@ test "a late reading counts, unless the sensor was found warm in a round after i
 
   watch.hear(reading_in(4, 300))
   watch.hear(reading_in(3, 260))
-  expect watch.alarm(0) == Measurement { round: 3, reading: 260 }
+  expect watch.alarm(0) == LowReading { round: 3, sensor: 0, reading: 260 }
 }
