@@ -47,7 +47,7 @@ pub proof fn a_sensor_that_is_plainly_off_is_found(
   require meets_assumptions(evidence, world)
   require is_plainly_off(sensor, world), has_reports_on(sensor, evidence, world)
 
-  claim diagnose(world.ring, evidence) is :explained(standings) and standings[sensor] == :faulty
+  claim diagnose(world.ring, evidence) is :explained(_, standings) and standings[sensor] == :faulty
 
   prove is_allowed(as_explanation(world.faulty), world.ring, evidence)
 
@@ -61,7 +61,7 @@ pub proof fn the_rest_are_cleared(sensor: Sensor, evidence: Evidence, world: Wor
     is_plainly_off(bad, world) and has_reports_on(bad, evidence, world)
   }
 
-  claim diagnose(world.ring, evidence) is :explained(standings) and standings[sensor] == :cleared
+  claim diagnose(world.ring, evidence) is :explained(_, standings) and standings[sensor] == :cleared
 
   truth = as_explanation(world.faulty)
   prove is_allowed(truth, world.ring, evidence)

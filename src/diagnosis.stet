@@ -1,12 +1,13 @@
 // What a node concludes from the explanations that fit its evidence.
 import ./evidence { Evidence, Outcome }
-import ./explanations { Explanation, is_allowed }
+import ./explanations { Explanation, has_none_to_spare, is_allowed }
 import ./ring { Ring, Sensor }
 
 pub type Standing = cleared | faulty | undecided
 
-// `explained` has a standing for each sensor, in ring order.
-pub type Diagnosis = explained(List<Standing>) | unexplained
+// `explained` has the explanations that fit with no sensor to spare, and a standing for each
+// sensor, in ring order.
+pub type Diagnosis = explained(smallest: List<Explanation>, standings: List<Standing>) | unexplained
 
 // Somebody that the explanation takes as sound agrees with the sensor.
 pub spec fn has_sound_witness(
@@ -118,15 +119,15 @@ fn standing(sensor: Sensor, fitting: [Explanation], ring: Ring, evidence: Eviden
 }
 
 pub fn diagnose(ring: Ring, evidence: Evidence) -> Diagnosis {
-  claim (result is :explained(_))
+  claim (result is :explained(_, _))
     == any explanation: Explanation { is_allowed(explanation, ring, evidence) }
-  claim if result is :explained(standings) {
+  claim if result is :explained(_, standings) {
     standings.size == ring.size and every sensor in 0..ring.size {
       (standings[sensor] == :faulty) == must_be_faulty(sensor, ring, evidence)
     }
   }
 
-  claim if result is :explained(standings) {
+  claim if result is :explained(_, standings) {
     every sensor, found in standings {
       if found != :faulty {
         (found == :cleared) == can_be_cleared(sensor, ring, evidence)
@@ -134,8 +135,17 @@ pub fn diagnose(ring: Ring, evidence: Evidence) -> Diagnosis {
     }
   }
 
+  claim if result is :explained(smallest, _) {
+    every explanation: Explanation {
+      smallest.has(explanation)
+        == (is_allowed(explanation, ring, evidence)
+          and has_none_to_spare(explanation, ring, evidence))
+    }
+  }
+
   fitting = explanations.allowed(ring, evidence)
   if fitting.is_empty() { return :unexplained }
 
-  :explained(List.filled_by(ring.size, sensor => standing(sensor, fitting, ring, evidence)))
+  standings = List.filled_by(ring.size, sensor => standing(sensor, fitting, ring, evidence))
+  :explained(explanations.smallest(fitting, ring, evidence), standings)
 }

@@ -74,14 +74,18 @@ pub spec fn is_part_of(part: Explanation, whole: Explanation) -> Bool {
   }
 }
 
-spec fn has_none_to_spare(explanation: Explanation, ring: Ring, evidence: Evidence) -> Bool {
+pub spec fn has_none_to_spare(explanation: Explanation, ring: Ring, evidence: Evidence) -> Bool {
   every other: Explanation {
     if is_allowed(other, ring, evidence) and is_part_of(other, explanation) { other == explanation }
   }
 }
 
-// The allowed explanations that have no sensor to spare.
-pub fn smallest(ring: Ring, evidence: Evidence) -> List<Explanation> {
+// Of all the allowed explanations, those that have no sensor to spare.
+pub fn smallest(fitting: [Explanation], ring: Ring, evidence: Evidence) -> List<Explanation> {
+  proved require every explanation: Explanation {
+    fitting.has(explanation) == is_allowed(explanation, ring, evidence)
+  }
+
   claim every explanation: Explanation {
     result.has(explanation)
       == (is_allowed(explanation, ring, evidence)
@@ -95,7 +99,6 @@ pub fn smallest(ring: Ring, evidence: Evidence) -> List<Explanation> {
     }
   }
 
-  fitting = allowed(ring, evidence)
   singles = fitting.filter(explanation => explanation is :one(_))
   prove every only: Sensor {
     singles.has(:one(only)) == is_allowed(:one(only), ring, evidence)

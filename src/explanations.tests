@@ -2,18 +2,22 @@ import random
 import ./model
 import ./samples { heard, random_evidence, ring_of }
 
+fn smallest_of(ring: Ring, evidence: Evidence) -> List<Explanation> {
+  smallest(allowed(ring, evidence), ring, evidence)
+}
+
 test "with no disagreement, every set of up to two sensors fits" {
   expect allowed(ring_of(8), heard()).size == 1 + 8 + 28
-  expect smallest(ring_of(8), heard()) == [:nobody]
+  expect smallest_of(ring_of(8), heard()) == [:nobody]
 }
 
 test "an accusation may be the fault of either side" {
-  expect smallest(ring_of(8), heard([(2, 3)])) == [:one(2), :one(3)]
+  expect smallest_of(ring_of(8), heard([(2, 3)])) == [:one(2), :one(3)]
 }
 
 test "two accusers may both be faulty, but three can't be" {
-  expect smallest(ring_of(8), heard([(2, 3), (4, 3)])) == [:one(3), :two(2, 4)]
-  expect smallest(ring_of(8), heard([(2, 3), (4, 3), (5, 3)])) == [:one(3)]
+  expect smallest_of(ring_of(8), heard([(2, 3), (4, 3)])) == [:one(3), :two(2, 4)]
+  expect smallest_of(ring_of(8), heard([(2, 3), (4, 3), (5, 3)])) == [:one(3)]
 }
 
 test "a sensor that agrees with its neighbors may still be lying" {
@@ -39,6 +43,6 @@ test "the explanations of any evidence are the plain model's" (seed: Int) {
   evidence = random_evidence(ring, edit rng)
   expect allowed(ring, evidence).map(explanation => explanation.members()).sorted()
     == model.fitting(ring.size, evidence.verdicts).sorted()
-  expect smallest(ring, evidence).map(explanation => explanation.members()).sorted()
+  expect smallest_of(ring, evidence).map(explanation => explanation.members()).sorted()
     == model.smallest(ring.size, evidence.verdicts).sorted()
 }

@@ -56,7 +56,7 @@ fn describe_node(node: Node, simulation: Simulation, detail: Detail) -> Text {
 
 fn describe_view(ring: Ring, evidence: Evidence, found: Diagnosis, detail: Detail) -> Text {
   headline = match found {
-    :explained(_) => describe_explanations(explanations.smallest(ring, evidence))
+    :explained(smallest, _) => describe_explanations(smallest)
     :unexplained => "UNEXPLAINED DISAGREEMENT, which no two faulty instruments account for"
   }
 
@@ -78,13 +78,13 @@ fn quiet_sensors(ring: Ring, evidence: Evidence, found: Diagnosis, detail: Detai
     result.has(sensor)
       == (detail == :brief
         and sensor < ring.size
-        and found is :explained(standings)
+        and found is :explained(_, standings)
         and standings[sensor] == :cleared
         and not is_in_dispute(sensor, evidence))
   }
 
   if detail == :full { return [] }
-  :explained(standings) = found else return []
+  :explained(_, standings) = found else return []
   ring.sensors()
     .filter(sensor => standings[sensor] == :cleared and not has_opponent(sensor, evidence))
 }
@@ -113,7 +113,7 @@ fn sensor_table(sensors: [Sensor], evidence: Evidence, found: Diagnosis) -> Text
   for sensor in sensors {
     reading = evidence.readings.get(sensor).map(value => value.text()) else "missing"
     standing = match found {
-      :explained(standings) => standings[sensor].name
+      :explained(_, standings) => standings[sensor].name
       :unexplained => "-"
     }
 
@@ -174,7 +174,7 @@ fn alarm_line(low: LowReading, words: Str) -> Text {
 fn alarm_words(sensor: Sensor, watch: Watch, evidence: Evidence, found: Diagnosis?) -> Text {
   reads_low = evidence.readings.get(sensor) is some(reading) and watch.is_low(reading)
   match found {
-    some(:explained(standings)) if reads_low => if standings[sensor] == :cleared {
+    some(:explained(_, standings)) if reads_low => if standings[sensor] == :cleared {
       "cold"
     } else {
       "cold or faulty"

@@ -46,7 +46,7 @@ pub spec fn is_truthful(evidence: Evidence, world: World) -> Bool {
 // There's no false alarm, and a sound sensor is never called faulty. A cleared sensor is sound, or
 // reads within the tolerance of a sound neighbor.
 pub spec fn is_harmless(diagnosis: Diagnosis, world: World) -> Bool {
-  diagnosis is :explained(standings) and every sensor, standing in standings {
+  diagnosis is :explained(_, standings) and every sensor, standing in standings {
     match standing {
       :faulty => world.faulty.has(sensor)
       :cleared => not world.faulty.has(sensor) or is_close_to_a_sound_neighbor(sensor, world)

@@ -65,7 +65,7 @@ pub fn random_evidence(ring: Ring, edit rng: random.Rng) -> Evidence {
 
 // One letter for each sensor: "." if it's cleared, "F" if faulty and "?" if undecided.
 pub fn letters(diagnosis: Diagnosis) -> Text {
-  :explained(standings) = diagnosis else return "unexplained"
+  :explained(_, standings) = diagnosis else return "unexplained"
   standings
     .map(standing => match standing {
       :cleared => "."

@@ -80,7 +80,7 @@ pub fn Watch.find_warm(edit self, evidence: Evidence, found: Diagnosis) {
   claim identical(self, Watch { ..old self, warm_rounds: @warm_rounds })
   claim every sensor: Sensor {
     @warm_rounds.get(sensor)
-      == if found is :explained(standings)
+      == if found is :explained(_, standings)
           and standings.get(sensor) == :cleared
           and evidence.readings.get(sensor) is some(reading)
           and reading >= @cold {
@@ -90,7 +90,7 @@ pub fn Watch.find_warm(edit self, evidence: Evidence, found: Diagnosis) {
           }
   }
 
-  :explained(standings) = found else return
+  :explained(_, standings) = found else return
   for sensor, reading in evidence.readings {
     if standings.get(sensor) == :cleared and not @is_low(reading) {
       @warm_rounds[sensor] = evidence.round

@@ -31,7 +31,7 @@ test "only a cleared reading that isn't low lifts an alarm" {
   var watch = after_hearing(1, 250)
   standing = each(Standing.all)
   reading: Celsius = each(289.99, 290)
-  watch.find_warm(reading_in(2, reading), :explained([standing]))
+  watch.find_warm(reading_in(2, reading), :explained([:nobody], [standing]))
   is_warm = standing == :cleared and reading == 290
   expect watch.is_warm(0, 2) == is_warm
   expect (watch.alarm(0) is none) == is_warm
@@ -45,7 +45,7 @@ test "nobody is warm in an unexplained round" {
 
 test "a late reading counts, unless the sensor was found warm in a round after it" {
   var watch = Watch(290)
-  watch.find_warm(reading_in(2, 300), :explained([:cleared]))
+  watch.find_warm(reading_in(2, 300), :explained([:nobody], [:cleared]))
   watch.hear(reading_in(1, 250))
   expect watch.alarm(0) is none
 
