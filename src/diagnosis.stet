@@ -118,30 +118,28 @@ fn standing(sensor: Sensor, fitting: [Explanation], ring: Ring, evidence: Eviden
   if has_witness and is_backed { :cleared } else { :undecided }
 }
 
-pub fn diagnose(ring: Ring, evidence: Evidence) -> Diagnosis {
-  claim (result is :explained(_, _))
-    == any explanation: Explanation { is_allowed(explanation, ring, evidence) }
-  claim if result is :explained(_, standings) {
-    standings.size == ring.size and every sensor in 0..ring.size {
+pub spec fn is_diagnosis_of(diagnosis: Diagnosis, ring: Ring, evidence: Evidence) -> Bool {
+  something_fits = any explanation: Explanation { is_allowed(explanation, ring, evidence) }
+  :explained(smallest, standings) = diagnosis else return not something_fits
+  something_fits
+    and standings.size == ring.size
+    and (every sensor in 0..ring.size {
       (standings[sensor] == :faulty) == must_be_faulty(sensor, ring, evidence)
-    }
-  }
-
-  claim if result is :explained(_, standings) {
-    every sensor, found in standings {
+    })
+    and (every sensor, found in standings {
       if found != :faulty {
         (found == :cleared) == can_be_cleared(sensor, ring, evidence)
       }
-    }
-  }
-
-  claim if result is :explained(smallest, _) {
-    every explanation: Explanation {
+    })
+    and every explanation: Explanation {
       smallest.has(explanation)
         == (is_allowed(explanation, ring, evidence)
           and has_none_to_spare(explanation, ring, evidence))
     }
-  }
+}
+
+pub fn diagnose(ring: Ring, evidence: Evidence) -> Diagnosis {
+  claim is_diagnosis_of(result, ring, evidence)
 
   fitting = explanations.allowed(ring, evidence)
   if fitting.is_empty() { return :unexplained }

@@ -102,7 +102,7 @@ fn play(plan: Plan, rounds: [Readings], detail: Detail) -> u8 {
 
   // It also means that no round was described in which a node found no explanation.
   claim if succeeds and result == 0 and plan.cold is not none {
-    every report.describe_round(described, _) returned _ { described.is_explained_to_all() }
+    every report.describe_round(described, _, _) returned _ { described.is_explained_to_all() }
   }
 
   // A low reading whose node had power at the round's first tick always ends the run with 4.
@@ -120,16 +120,16 @@ fn play(plan: Plan, rounds: [Readings], detail: Detail) -> u8 {
     }
 
     invariant if summary.unwatched.is_empty() {
-      every report.describe_round(described, _) returned _ { described.is_explained_to_all() }
+      every report.describe_round(described, _, _) returned _ { described.is_explained_to_all() }
     }
 
     invariant if summary.unwatched.is_empty() and plan.cold is some(cold) {
       every earlier in rounds[..at] { has_none_below(cold, earlier) }
     }
 
-    simulation.run_round(readings.values)
-    summary.add_round(simulation)
-    io.write_stdout(report.describe_round(simulation, detail))
+    conclusions = simulation.run_round(readings.values)
+    summary.add_round(simulation, conclusions)
+    io.write_stdout(report.describe_round(simulation, conclusions, detail))
   }
 
   if plan.cold is none { return 0 }

@@ -275,8 +275,8 @@ test "on a bad network, the command plays the run that its options describe" (se
   run.plan.lies.sort_by(lie => lie.outcome == :agrees)
   var simulation = Simulation(run.plan), expected = ""
   for readings in run.rounds {
-    simulation.run_round(readings)
-    expected.add(report.describe_round(simulation, :full))
+    conclusions = simulation.run_round(readings)
+    expected.add(report.describe_round(simulation, conclusions, :full))
   }
 
   with_tool(() => {

@@ -2,11 +2,12 @@
 // it says when to measure and when a round ends, hands it messages, and keeps sending its
 // `evidence` to its `neighbors`. Since every message has all that its sender knows of the round,
 // any later one makes up for one that's lost.
-import ./diagnosis { can_be_cleared, diagnose, must_be_faulty }
+import ./conclusion { Conclusion }
+import ./diagnosis { can_be_cleared, diagnose, is_diagnosis_of, must_be_faulty }
 import ./evidence { Evidence, RoundNumber, Verdict }
 import ./ring { Celsius, Ring, Sensor }
 import ./safety { World, is_truthful }
-import ./watch { Watch }
+import ./watch { LowReading, Watch }
 
 pub data Measurement { round: RoundNumber, reading: Celsius }
 
@@ -200,14 +201,47 @@ pub spec fn Node.has_found_warm(self, earlier: Node, round: RoundNumber) -> Bool
   }
 }
 
-// A node that missed the round has no table for it, and so finds nobody warm.
-pub fn Node.end_round(edit self, round: RoundNumber) {
+// It shows just the alarms that it holds, and has a diagnosis if its evidence is of this round.
+pub spec fn Node.concludes(self, conclusion: Conclusion, round: RoundNumber) -> Bool {
+  (every low: LowReading { conclusion.alarms().has(low) == @has_alarm(low) }) and match conclusion {
+    :down => false
+    :missed(_) => @evidence.round != round
+    :diagnosed(found, _) => @evidence.round == round and is_diagnosis_of(found, @ring, @evidence)
+  }
+}
+
+pub spec fn Node.has_alarm(self, low: LowReading) -> Bool {
+  low.sensor < @ring.size and @watch is some(watch) and watch.alarm(low.sensor) == low
+}
+
+pub fn Node.end_round(edit self, round: RoundNumber) -> Conclusion {
   claim identical(self, Node { ..old self, watch: @watch })
   claim @has_found_warm(old self, round)
+  claim @concludes(result, round)
 
-  if @evidence.round == round and edit @watch is some(watch) {
-    watch.find_warm(@evidence, diagnose(@ring, @evidence))
+  // Only this round's evidence is diagnosed.
+  claim before diagnose(_, evidence) { evidence.round == round }
+
+  // What it knows of an earlier round mustn't pass for this one's, or find anybody warm.
+  if @evidence.round != round { return :missed(@alarms()) }
+
+  found = diagnose(@ring, @evidence)
+  if edit @watch is some(watch) { watch.find_warm(@evidence, found) }
+  :diagnosed(found, @alarms())
+}
+
+fn Node.alarms(self) -> List<LowReading> {
+  claim every low: LowReading { result.has(low) == @has_alarm(low) }
+
+  watch = @watch else return []
+  var alarms = List<LowReading>()
+  for sensor in 0..@ring.size {
+    invariant every low: LowReading { alarms.has(low) == (low.sensor < sensor and @has_alarm(low)) }
+
+    if watch.alarm(sensor) is some(low) { alarms.push(low) }
   }
+
+  alarms
 }
 
 // Returns none until both readings of the round are known.

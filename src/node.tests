@@ -66,8 +66,8 @@ test "a late low reading raises an alarm, and stays out of the table" {
 test "a node that missed the round finds nobody warm by an earlier round's table" {
   var node = watchful()
   node.receive(honest([300, 300, 300, 300, 300]))
-  node.end_round(2)
+  expect node.end_round(2) == :missed([])
   expect node.watch == Watch(290)
-  node.end_round(1)
+  expect node.end_round(1) is :diagnosed(:explained(_, _), [])
   expect node.watch is some(watch) and watch.is_warm(3, 1)
 }

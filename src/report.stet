@@ -1,6 +1,7 @@
 // Words the nodes' conclusions for the operator. Sensors are numbered from 1 here.
 import unicode
-import ./diagnosis { Diagnosis, diagnose }
+import ./conclusion { Conclusion }
+import ./diagnosis { Diagnosis }
 import ./evidence { Evidence, RoundNumber }
 import ./explanations { Explanation, is_allowed }
 import ./node { Node }
@@ -14,13 +15,14 @@ pub type Detail = full | brief
 
 // What each node concludes at the end of the latest round. Nodes that say the same share a table.
 // The same ones share a brief table, since a round has only one reading for a row that's left out.
-pub fn describe_round(simulation: Simulation, detail: Detail) -> Text {
-  // Only this round's evidence is diagnosed under this round's heading.
-  claim before diagnose(_, evidence) { evidence.round == simulation.round }
+pub fn describe_round(simulation: Simulation, conclusions: [Conclusion], detail: Detail) -> Text {
+  // Only this round's diagnoses come under this round's heading.
+  proved require simulation.ended_with(conclusions)
 
   var groups = Map<Text, List<Sensor>>()
-  for node in simulation.nodes {
-    groups.get_or_insert(describe_node(node, simulation, detail), []).push(node.sensor)
+  for sensor, node in simulation.nodes {
+    view = describe_node(node, conclusions[sensor], simulation.round, detail)
+    groups.get_or_insert(view, []).push(sensor)
   }
 
   groups
@@ -31,7 +33,9 @@ pub fn describe_round(simulation: Simulation, detail: Detail) -> Text {
     .join("")
 }
 
-fn describe_node(node: Node, simulation: Simulation, detail: Detail) -> Text {
+fn describe_node(node: Node, conclusion: Conclusion, round: RoundNumber, detail: Detail) -> Text {
+  proved require conclusion == :down or node.concludes(conclusion, round)
+
   // A quiet line never hides a missing reading, a sensor that has to be faulty, or any reading of
   // a round that nothing explains.
   claim before quiet_line(quiet, _) {
@@ -42,16 +46,12 @@ fn describe_node(node: Node, simulation: Simulation, detail: Detail) -> Text {
     }
   }
 
-  if simulation.is_down(node.sensor) { return "down\n" }
-
-  // What it knows of an earlier round mustn't pass for this one's.
-  if node.evidence.round != simulation.round {
-    return "missed this round\n{describe_watch(node, simulation.round, none)}"
+  match conclusion {
+    :down => "down\n"
+    :missed(_) => "missed this round\n{describe_watch(node, conclusion, round)}"
+    :diagnosed(found, _) => describe_view(node.ring, node.evidence, found, detail)
+      + describe_watch(node, conclusion, round)
   }
-
-  found = diagnose(node.ring, node.evidence)
-  describe_view(node.ring, node.evidence, found, detail)
-    + describe_watch(node, simulation.round, found)
 }
 
 fn describe_view(ring: Ring, evidence: Evidence, found: Diagnosis, detail: Detail) -> Text {
@@ -150,19 +150,15 @@ fn reading_range(quiet: [Sensor], evidence: Evidence) -> (Celsius, Celsius) {
   (lowest, highest)
 }
 
-// The lines below a node's table. `found` is none if it missed the round, and so has no table.
-fn describe_watch(node: Node, round: RoundNumber, found: Diagnosis?) -> Text {
+// The lines that --cold adds below a node's table.
+fn describe_watch(node: Node, conclusion: Conclusion, round: RoundNumber) -> Text {
   watch = node.watch else return ""
-  var lines = "", unwatched = List<Sensor>()
-  for sensor in node.ring.sensors() {
-    if watch.alarm(sensor) is some(low) {
-      words = alarm_words(sensor, watch, node.evidence, found)
-      lines.add(alarm_line(low, words))
-    } else if not watch.is_warm(sensor, round) {
-      unwatched.push(sensor)
-    }
+  var lines = ""
+  for low in conclusion.alarms() {
+    lines.add(alarm_line(low, alarm_words(low.sensor, watch, node.evidence, conclusion)))
   }
 
+  unwatched = node.ring.sensors().filter(sensor => watch.is_unwatched(sensor, round))
   if not unwatched.is_empty() { lines.add("unwatched: {number_list(unwatched)}\n") }
   if lines.is_empty() { "all warm\n" } else { lines }
 }
@@ -171,15 +167,15 @@ fn alarm_line(low: LowReading, words: Str) -> Text {
   "ALARM at {low.sensor + 1}: {words} ({low.reading} in round {low.round})\n"
 }
 
-fn alarm_words(sensor: Sensor, watch: Watch, evidence: Evidence, found: Diagnosis?) -> Text {
+fn alarm_words(sensor: Sensor, watch: Watch, evidence: Evidence, conclusion: Conclusion) -> Text {
   reads_low = evidence.readings.get(sensor) is some(reading) and watch.is_low(reading)
-  match found {
-    some(:explained(_, standings)) if reads_low => if standings[sensor] == :cleared {
+  match conclusion {
+    :diagnosed(:explained(_, standings), _) if reads_low => if standings[sensor] == :cleared {
       "cold"
     } else {
       "cold or faulty"
     }
-    some(:unexplained) if reads_low => "cold"
+    :diagnosed(:unexplained, _) if reads_low => "cold"
     else => "not lifted"
   }
 }

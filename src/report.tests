@@ -8,8 +8,8 @@ fn checked_views(run: Run) -> List<View> {
   size = run.plan.ring.size
   var simulation = Simulation(run.plan), output = "", expected = List<List<View>>()
   for at, readings in run.rounds {
-    simulation.run_round(readings)
-    output.add(describe_round(simulation, :full))
+    conclusions = simulation.run_round(readings)
+    output.add(describe_round(simulation, conclusions, :full))
     expected.push(simulation.nodes.map(node => {
       if simulation.is_down(node.sensor) { return View.down }
       heard = node.evidence

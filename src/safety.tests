@@ -51,7 +51,7 @@ test "whatever goes wrong, no node blames a sound sensor or clears a bad reading
   var history = List<List<Celsius>>()
   for level in [565, 500, 290] {
     readings = random_readings(ring, faulty, level, edit rng)
-    simulation.run_round(readings)
+    _ = simulation.run_round(readings)
     history.push(readings)
     for node in simulation.nodes.filter(node => node.evidence.round > 0) {
       expect_no_harm(node.evidence, ring, history[node.evidence.round - 1], faulty)
@@ -77,7 +77,7 @@ test "once reports get through, sensors that are plainly off are found, whatever
     seed,
   })
 
-  simulation.run_round(
+  _ = simulation.run_round(
     ring.sensors().map(sensor => Celsius.units(if faulty.has(sensor) { 400_00 } else { 565_00 }))
   )
   expected = ring.sensors().map(sensor => if faulty.has(sensor) { "F" } else { "." }).join("")

@@ -1,5 +1,6 @@
 // Drives a ring of nodes over the simulated network, a tick at a time.
 import random
+import ./conclusion { Conclusion }
 import ./diagnosis { diagnose }
 import ./evidence { RoundNumber }
 import ./explanations { Explanation, is_allowed }
@@ -83,6 +84,17 @@ pub spec fn Simulation.is_explained_to_all(self) -> Bool {
   }
 }
 
+// There's a conclusion for each node, and it's that node's own.
+pub spec fn Simulation.ended_with(self, conclusions: [Conclusion]) -> Bool {
+  conclusions.size == @nodes.size and every sensor, node in @nodes {
+    if @is_down(sensor) {
+      conclusions[sensor] == :down
+    } else {
+      node.concludes(conclusions[sensor], @round)
+    }
+  }
+}
+
 pub fn Simulation.new(plan: Plan) -> Simulation {
   claim result.plan == plan and result.round == 0
 
@@ -97,12 +109,14 @@ pub fn Simulation.new(plan: Plan) -> Simulation {
   }
 }
 
-// Messages that are still on their way at the round's end arrive during later rounds.
-pub fn Simulation.run_round(edit self, readings: [Celsius]) {
+// Returns what became of each node, in ring order. Messages that are still on their way at the
+// round's end arrive during later rounds.
+pub fn Simulation.run_round(edit self, readings: [Celsius]) -> List<Conclusion> {
   require readings.size == @nodes.size
 
   claim @round == old @round + 1 and @plan == old @plan
   claim @tick == old @tick + @plan.ticks_per_round
+  claim @ended_with(result)
 
   // A node measures if it's up at the round's first tick, and no restart loses or changes that.
   claim every sensor, node in @nodes {
@@ -197,7 +211,7 @@ pub fn Simulation.run_round(edit self, readings: [Celsius]) {
     @gossip()
   }
 
-  @end_round()
+  conclusions = @end_round()
 
   spec with_liars = World {
     ring: @plan.ring,
@@ -224,6 +238,8 @@ pub fn Simulation.run_round(edit self, readings: [Celsius]) {
       a_diagnosis_does_no_harm(node.evidence, world)
     }
   }
+
+  conclusions
 }
 
 pub fn Simulation.is_down(self, sensor: Sensor) -> Bool { @plan.is_down(sensor, @tick) }
@@ -288,7 +304,8 @@ fn Simulation.gossip(edit self) {
   }
 }
 
-fn Simulation.end_round(edit self) {
+fn Simulation.end_round(edit self) -> List<Conclusion> {
+  claim @ended_with(result)
   claim every sensor, node in @nodes { node.saved == (old @nodes)[sensor].saved }
   claim every at, node in @nodes {
     if @is_down(at) {
@@ -298,7 +315,10 @@ fn Simulation.end_round(edit self) {
     }
   }
 
+  var conclusions = List<Conclusion>()
   for edit node in @nodes {
-    if not @plan.is_down(node.sensor, @tick) { node.end_round(@round) }
+    conclusions.push(if @plan.is_down(node.sensor, @tick) { :down } else { node.end_round(@round) })
   }
+
+  conclusions
 }

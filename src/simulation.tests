@@ -6,7 +6,7 @@ fn plan_for(size: Size) -> Plan { Plan { ring: ring_of(size), ticks_per_round: 4
 
 fn run(plan: Plan, rounds: [List<Celsius>]) -> Simulation {
   var simulation = Simulation(plan)
-  for readings in rounds { simulation.run_round(readings) }
+  for readings in rounds { _ = simulation.run_round(readings) }
   simulation
 }
 

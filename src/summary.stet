@@ -1,6 +1,6 @@
 // What a whole run says about the salt, with all the nodes' watches taken together.
+import ./conclusion { Conclusion }
 import ./evidence { RoundNumber }
-import ./explanations
 import ./node { Node }
 import ./ring { Sensor }
 import ./simulation { Simulation }
@@ -44,7 +44,9 @@ spec fn is_shown(low: LowReading, simulation: Simulation) -> Bool {
 }
 
 // Takes in the round that has just ended.
-pub fn Summary.add_round(edit self, simulation: Simulation) {
+pub fn Summary.add_round(edit self, simulation: Simulation, conclusions: [Conclusion]) {
+  proved require simulation.ended_with(conclusions)
+
   // A round passes as watched only if some node found each sensor warm.
   claim if @unwatched.is_empty() {
     (old @unwatched).is_empty() and every sensor in 0..simulation.plan.ring.size {
@@ -71,14 +73,14 @@ pub fn Summary.add_round(edit self, simulation: Simulation) {
   claim every low in @shown { (old @shown).has(low) or is_shown(low, simulation) }
 
   @taken += simulation.nodes.filter_map(node => low_taken(node, simulation.round))
-  shown = lows_shown(simulation)
-  if not shown.is_empty() {
+  alarms = conclusions.flat_map(conclusion => conclusion.alarms())
+  if not alarms.is_empty() {
     @alarmed.push(simulation.round)
-    @shown.add_all(shown)
+    @shown.extend(alarms)
   }
 
   is_watched = simulation.plan.ring.sensors().all(sensor => is_found_warm(sensor, simulation))
-    and not simulation.nodes.any(node => is_unexplained(node, simulation))
+    and not conclusions.any(conclusion => conclusion is :diagnosed(:unexplained, _))
   if not is_watched { @unwatched.push(simulation.round) }
 }
 
@@ -89,33 +91,10 @@ fn low_taken(node: Node, round: RoundNumber) -> LowReading? {
   LowReading { round, sensor: node.sensor, reading: saved.reading }
 }
 
-// A node that's down keeps its alarms, but prints none.
-fn lows_shown(simulation: Simulation) -> Set<LowReading> {
-  claim every low in result { is_shown(low, simulation) }
-
-  var shown = Set<LowReading>()
-  for node in simulation.nodes {
-    watch = node.watch else continue
-    if simulation.is_down(node.sensor) { continue }
-    for sensor in 0..node.ring.size {
-      if watch.alarm(sensor) is some(low) { shown.add(low) }
-    }
-  }
-
-  shown
-}
-
 fn is_found_warm(sensor: Sensor, simulation: Simulation) -> Bool {
   simulation.nodes.any(
     node => node.watch is some(watch) and watch.is_warm(sensor, simulation.round)
   )
-}
-
-// A node that's down, or that missed the round, prints no diagnosis.
-fn is_unexplained(node: Node, simulation: Simulation) -> Bool {
-  not simulation.is_down(node.sensor)
-    and node.evidence.round == simulation.round
-    and explanations.allowed(node.ring, node.evidence).is_empty()
 }
 
 pub fn Summary.salt(self) -> Salt {

@@ -57,6 +57,11 @@ pub fn Watch.is_warm(self, sensor: Sensor, round: RoundNumber) -> Bool {
   @warm_rounds.get(sensor) == round
 }
 
+// The sensor has no alarm, but wasn't found warm in this round either.
+pub fn Watch.is_unwatched(self, sensor: Sensor, round: RoundNumber) -> Bool {
+  @alarm(sensor) is none and not @is_warm(sensor, round)
+}
+
 // Notes a message's low readings, whichever round it's from.
 pub fn Watch.hear(edit self, message: Evidence) {
   claim @has_heard(message) and @remembers(old self)
