@@ -12,10 +12,22 @@ import ./shortened { shorten }
 
 fn with_tool(scene: fn()) { scenarios.run(main, autostart: false, scene) }
 
-fn expect_output(arguments: Str, expected: Str) {
+// Returns what the command prints, having checked its exit code and that it reports no error.
+fn output_of(arguments: Str, exit_code: u8 = 0) -> Text {
+  var output = ""
   with_tool(() => {
-    expect run_command(arguments) == CommandResult { stdout: "{expected}\n\n" }
+    ended = run_command(arguments)
+    expect ended == CommandResult { exit_code, stdout: ended.stdout }
+    output = ended.stdout
   })
+
+  output
+}
+
+// `expected` has every line, even a blank one at the end. Only the last line break is added, since
+// a multi-line string drops it.
+fn expect_output(arguments: Str, exit_code: u8, expected: Str) {
+  expect output_of(arguments, exit_code) == "{expected}\n"
 }
 
 fn expect_refusal(arguments: Str, message: Str) {
@@ -26,32 +38,31 @@ fn expect_refusal(arguments: Str, message: Str) {
 }
 
 test "each round gets a diagnosis of its own" with scenarios {
-  expect_output(
-    "-t 3 565,566.5,400,565,564 565,565,567,563,565",
-    """
-      Round 1, nodes 1-5: explained by a fault in 3
-      sensor  reading  standing  in dispute with
-           1   565.00  cleared   3
-           2   566.50  cleared   3
-           3   400.00  faulty    1, 2, 4, 5
-           4   565.00  cleared   3
-           5   564.00  cleared   3
+  expect_output("-t 3 565,566.5,400,565,564 565,565,567,563,565", exit_code: 0, expected: """
+    Round 1, nodes 1-5: explained by a fault in 3
+    sensor  reading  standing  in dispute with
+         1   565.00  cleared   3
+         2   566.50  cleared   3
+         3   400.00  faulty    1, 2, 4, 5
+         4   565.00  cleared   3
+         5   564.00  cleared   3
 
-      Round 2, nodes 1-5: explained by a fault in 3, or a fault in 4
-      sensor  reading  standing   in dispute with
-           1   565.00  cleared
-           2   565.00  cleared
-           3   567.00  undecided  4
-           4   563.00  undecided  3
-           5   565.00  cleared
-      """,
-  )
+    Round 2, nodes 1-5: explained by a fault in 3, or a fault in 4
+    sensor  reading  standing   in dispute with
+         1   565.00  cleared
+         2   565.00  cleared
+         3   567.00  undecided  4
+         4   563.00  undecided  3
+         5   565.00  cleared
+
+    """)
 }
 
 test "readings agree up to exactly the tolerance" with scenarios {
   expect_output(
     "-t 3 565,568,565,566,567,565,566 565,568.01,565,566,567,565,566",
-    """
+    exit_code: 0,
+    expected: """
       Round 1, nodes 1-7: no disagreement heard of
       sensor  reading  standing  in dispute with
            1   565.00  cleared
@@ -71,100 +82,92 @@ test "readings agree up to exactly the tolerance" with scenarios {
            5   567.00  cleared
            6   565.00  cleared
            7   566.00  cleared
+
       """,
   )
 }
 
 test "an unexplained disagreement shows every reading, and blames nobody" with scenarios {
-  expect_output(
-    "-t 3 565,565,400,400,400,565,565,565",
-    """
-      Round 1, nodes 1-8: UNEXPLAINED DISAGREEMENT, which no two faulty instruments account for
-      sensor  reading  standing  in dispute with
-           1   565.00  -         3
-           2   565.00  -         3, 4
-           3   400.00  -         1, 2
-           4   400.00  -         2, 6
-           5   400.00  -         6, 7
-           6   565.00  -         4, 5
-           7   565.00  -         5
-           8   565.00  -
-      """,
-  )
+  expect_output("-t 3 565,565,400,400,400,565,565,565", exit_code: 0, expected: """
+    Round 1, nodes 1-8: UNEXPLAINED DISAGREEMENT, which no two faulty instruments account for
+    sensor  reading  standing  in dispute with
+         1   565.00  -         3
+         2   565.00  -         3, 4
+         3   400.00  -         1, 2
+         4   400.00  -         2, 6
+         5   400.00  -         6, 7
+         6   565.00  -         4, 5
+         7   565.00  -         5
+         8   565.00  -
+
+    """)
 }
 
 test "a cold patch across the ring's join is unexplained too" with scenarios {
-  expect_output(
-    "-t 3 400,400,565,565,565,565,565,400",
-    """
-      Round 1, nodes 1-8: UNEXPLAINED DISAGREEMENT, which no two faulty instruments account for
-      sensor  reading  standing  in dispute with
-           1   400.00  -         3, 7
-           2   400.00  -         3, 4
-           3   565.00  -         1, 2
-           4   565.00  -         2
-           5   565.00  -
-           6   565.00  -         8
-           7   565.00  -         1, 8
-           8   400.00  -         6, 7
-      """,
-  )
+  expect_output("-t 3 400,400,565,565,565,565,565,400", exit_code: 0, expected: """
+    Round 1, nodes 1-8: UNEXPLAINED DISAGREEMENT, which no two faulty instruments account for
+    sensor  reading  standing  in dispute with
+         1   400.00  -         3, 7
+         2   400.00  -         3, 4
+         3   565.00  -         1, 2
+         4   565.00  -         2
+         5   565.00  -
+         6   565.00  -         8
+         7   565.00  -         1, 8
+         8   400.00  -         6, 7
+
+    """)
 }
 
 test "when most of the ring is cold, the warm sensors get the blame" with scenarios {
-  expect_output(
-    "-t 3 400,400,400,400,400,565,565",
-    """
-      Round 1, nodes 1-7: explained by faults in 6 and 7
-      sensor  reading  standing  in dispute with
-           1   400.00  cleared   6, 7
-           2   400.00  cleared   7
-           3   400.00  cleared
-           4   400.00  cleared   6
-           5   400.00  cleared   6, 7
-           6   565.00  faulty    1, 4, 5
-           7   565.00  faulty    1, 2, 5
-      """,
-  )
+  expect_output("-t 3 400,400,400,400,400,565,565", exit_code: 0, expected: """
+    Round 1, nodes 1-7: explained by faults in 6 and 7
+    sensor  reading  standing  in dispute with
+         1   400.00  cleared   6, 7
+         2   400.00  cleared   7
+         3   400.00  cleared
+         4   400.00  cleared   6
+         5   400.00  cleared   6, 7
+         6   565.00  faulty    1, 4, 5
+         7   565.00  faulty    1, 2, 5
+
+    """)
 }
 
 test "nodes that know different things get a table each" with scenarios {
-  expect_output(
-    "-t 1 --loss 100 -5,2,3",
-    """
-      Round 1, node 1: no disagreement heard of
-      sensor  reading  standing   in dispute with
-           1    -5.00  undecided
-           2  missing  undecided
-           3  missing  undecided
+  expect_output("-t 1 --loss 100 -5,2,3", exit_code: 0, expected: """
+    Round 1, node 1: no disagreement heard of
+    sensor  reading  standing   in dispute with
+         1    -5.00  undecided
+         2  missing  undecided
+         3  missing  undecided
 
-      Round 1, node 2: no disagreement heard of
-      sensor  reading  standing   in dispute with
-           1  missing  undecided
-           2     2.00  undecided
-           3  missing  undecided
+    Round 1, node 2: no disagreement heard of
+    sensor  reading  standing   in dispute with
+         1  missing  undecided
+         2     2.00  undecided
+         3  missing  undecided
 
-      Round 1, node 3: no disagreement heard of
-      sensor  reading  standing   in dispute with
-           1  missing  undecided
-           2  missing  undecided
-           3     3.00  undecided
-      """,
-  )
+    Round 1, node 3: no disagreement heard of
+    sensor  reading  standing   in dispute with
+         1  missing  undecided
+         2  missing  undecided
+         3     3.00  undecided
+
+    """)
 }
 
 test "a node that's down, or still in an old round, gives no diagnosis" with scenarios {
-  with_tool(() => {
-    output = run_command("-t 1 --ticks 5 --down 1:6-9 --down 2:6- --down 3:6- 1,1,9 1,1,1").stdout
-    expect output.ends_with("Round 2, node 1: missed this round\n\nRound 2, nodes 2, 3: down\n\n")
-  })
+  output = output_of("-t 1 --ticks 5 --down 1:6-9 --down 2:6- --down 3:6- 1,1,9 1,1,1")
+  expect output.ends_with("Round 2, node 1: missed this round\n\nRound 2, nodes 2, 3: down\n\n")
 }
 
 // Nodes 1 and 2 know of the disagreement between them that they hide from the rest.
 test "--accuse and --vouch bend the verdicts" with scenarios {
   expect_output(
     "-t 3 --vouch 1 --vouch 2:1 --accuse 2:4 400,565,565,565,565",
-    """
+    exit_code: 0,
+    expected: """
       Round 1, nodes 1, 2: explained by faults in 1 and 2, or faults in 1 and 4
       sensor  reading  standing   in dispute with
            1   400.00  faulty     2-5
@@ -180,6 +183,7 @@ test "--accuse and --vouch bend the verdicts" with scenarios {
            3   565.00  cleared    1
            4   565.00  undecided  1, 2
            5   565.00  cleared    1
+
       """,
   )
 }
@@ -187,7 +191,8 @@ test "--accuse and --vouch bend the verdicts" with scenarios {
 test "two sensors that vouch for each other hide only their own dispute" with scenarios {
   expect_output(
     "-t 3 --vouch 3:4 --vouch 4:3 565,565,400,565,565,565,565",
-    """
+    exit_code: 0,
+    expected: """
       Round 1, nodes 1, 2, 5-7: explained by a fault in 3
       sensor  reading  standing  in dispute with
            1   565.00  cleared   3
@@ -207,6 +212,7 @@ test "two sensors that vouch for each other hide only their own dispute" with sc
            5   565.00  cleared   3
            6   565.00  cleared
            7   565.00  cleared
+
       """,
   )
 }
@@ -345,16 +351,8 @@ test "--brief, outages and lies can be repeated" with scenarios {
   })
 }
 
-// Checks a run that watches for salt below 290.
-fn expect_watch(arguments: Str, exit_code: u8, expected: Str) {
-  with_tool(() => {
-    expect run_command("-t 3 --cold 290 {arguments}")
-      == CommandResult { exit_code, stdout: "{expected}\n" }
-  })
-}
-
 test "a reading equal to the limit is warm" with scenarios {
-  expect_watch("290,291,292,291,290", exit_code: 0, expected: """
+  expect_output("-t 3 --cold 290 290,291,292,291,290", exit_code: 0, expected: """
     Round 1, nodes 1-5: no disagreement heard of
     sensor  reading  standing  in dispute with
          1   290.00  cleared
@@ -369,8 +367,9 @@ test "a reading equal to the limit is warm" with scenarios {
 }
 
 test "an alarm says whether the salt is cold, or the sensor may be faulty" with scenarios {
-  expect_watch(
-    "292,291,289.99,291,292,293,293 300,300,250,300,250,300,300 300,300,250,250,250,300,300",
+  expect_output(
+    "-t 3 --cold 290 "
+      + "292,291,289.99,291,292,293,293 300,300,250,300,250,300,300 300,300,250,250,250,300,300",
     exit_code: 4,
     expected: """
       Round 1, nodes 1-7: no disagreement heard of
@@ -416,8 +415,9 @@ test "an alarm says whether the salt is cold, or the sensor may be faulty" with 
 }
 
 test "an alarm is held through silence, a restart and a faulty high reading" with scenarios {
-  expect_watch(
-    "--down 3:41-80 --down 1:50-55 300,300,250,300,300,300,300 300,300,250,300,300,300,300 "
+  expect_output(
+    "-t 3 --cold 290 --down 3:41-80 --down 1:50-55 "
+      + "300,300,250,300,300,300,300 300,300,250,300,300,300,300 "
       + "300,300,565,300,300,300,300 300,300,300,300,300,300,300",
     exit_code: 4,
     expected: """
@@ -473,8 +473,8 @@ test "an alarm is held through silence, a restart and a faulty high reading" wit
 }
 
 test "a sensor that missed the measuring is unwatched" with scenarios {
-  expect_watch(
-    "--down 3:1 300,300,250,300,300,300,300 300,300,300,300,300,300,300",
+  expect_output(
+    "-t 3 --cold 290 --down 3:1 300,300,250,300,300,300,300 300,300,300,300,300,300,300",
     exit_code: 5,
     expected: """
       Round 1, nodes 1-7: no disagreement heard of
@@ -505,8 +505,9 @@ test "a sensor that missed the measuring is unwatched" with scenarios {
 }
 
 test "liars who leave a sensor undecided keep its alarm up" with scenarios {
-  expect_watch(
-    "--accuse 2:3 --accuse 4:3 300,300,250,300,300,300,300 300,300,300,300,300,300,300",
+  expect_output(
+    "-t 3 --cold 290 --accuse 2:3 --accuse 4:3 "
+      + "300,300,250,300,300,300,300 300,300,300,300,300,300,300",
     exit_code: 4,
     expected: """
       Round 1, nodes 1-7: explained by a fault in 3
@@ -538,8 +539,8 @@ test "liars who leave a sensor undecided keep its alarm up" with scenarios {
 }
 
 test "a late low reading raises an alarm at a node that missed its round" with scenarios {
-  expect_watch(
-    "--ticks 4 --down 1:1-4 --down 3:5 300,300,250,300,300 300,300,300,300,300",
+  expect_output(
+    "-t 3 --cold 290 --ticks 4 --down 1:1-4 --down 3:5 300,300,250,300,300 300,300,300,300,300",
     exit_code: 4,
     expected: """
       Round 1, node 1: down
@@ -570,8 +571,8 @@ test "a late low reading raises an alarm at a node that missed its round" with s
 
 test "a node that missed the round shows its alarms, and one that's down shows none"
     with scenarios {
-  expect_watch(
-    "--ticks 2 --down 1:3 --down 2:3- --down 3:3- 300,250,300 300,300,300",
+  expect_output(
+    "-t 3 --cold 290 --ticks 2 --down 1:3 --down 2:3- --down 3:3- 300,250,300 300,300,300",
     exit_code: 4,
     expected: """
       Round 1, nodes 1-3: explained by a fault in 2, or faults in 1 and 3
@@ -605,8 +606,9 @@ test "nodes with the same table and different alarms don't share it" with scenar
 }
 
 test "a node that's down when the others lift an alarm still holds it" with scenarios {
-  expect_watch(
-    "--down 1:80 --down 3:81- 300,300,250,300,300 300,300,300,300,300 300,300,300,300,300",
+  expect_output(
+    "-t 3 --cold 290 --down 1:80 --down 3:81- "
+      + "300,300,250,300,300 300,300,300,300,300 300,300,300,300,300",
     exit_code: 4,
     expected: """
       Round 1, nodes 1-5: explained by a fault in 3
@@ -656,8 +658,8 @@ test "a node that's down when the others lift an alarm still holds it" with scen
 
 // This pins the order in which a seed's numbers are drawn, for the network and for the liar.
 test "a seed gives just this run, with loss, delay, a two-faced liar and a restart" with scenarios {
-  expect_watch(
-    "--ticks 4 --loss 25 --delay 3 --seed 11 --accuse 5:6 --vouch 5:6 --down 1:3 "
+  expect_output(
+    "-t 3 --cold 290 --ticks 4 --loss 25 --delay 3 --seed 11 --accuse 5:6 --vouch 5:6 --down 1:3 "
       + "300,301,250,300,299,300 301,300,300,302,300,301",
     exit_code: 4,
     expected: """
@@ -742,33 +744,26 @@ test "a seed gives just this run, with loss, delay, a two-faced liar and a resta
   )
 }
 
-fn expect_ending(arguments: Str, exit_code: u8, last_line: Str) {
-  with_tool(() => {
-    ended = run_command("-t 3 {arguments}")
-    expect ended.exit_code == exit_code and ended.stdout.ends_with("\n\n{last_line}\n")
-  })
-}
-
 test "a tank that's cold throughout raises the alarm" with scenarios {
-  expect_ending("--cold 290 240,240,240,240,240", 4, "Salt: ALARM in round 1")
+  expect output_of("-t 3 --cold 290 240,240,240,240,240", exit_code: 4)
+    .ends_with("\n\nSalt: ALARM in round 1\n")
 }
 
 test "the limit may be negative, or have decimals" with scenarios {
-  expect_ending("--cold -5.5 -5.5,-5,-4", 0, "Salt: warm throughout")
-  expect_ending("--cold -5.5 -5.51,-5,-4", 4, "Salt: ALARM in round 1")
+  expect output_of("-t 3 --cold -5.5 -5.5,-5,-4", exit_code: 0)
+    .ends_with("\n\nSalt: warm throughout\n")
+  expect output_of("-t 3 --cold -5.5 -5.51,-5,-4", exit_code: 4)
+    .ends_with("\n\nSalt: ALARM in round 1\n")
 }
 
 test "an alarm that only a dead node has is printed at the end" with scenarios {
-  expect_ending(
-    "--cold 290 --loss 100 --down 2:2- 300,250,300",
-    4,
-    "ALARM at 2: never shown (250.00 in round 1)\nSalt: ALARM in round 1",
-  )
+  expect output_of("-t 3 --cold 290 --loss 100 --down 2:2- 300,250,300", exit_code: 4)
+    .ends_with("\n\nALARM at 2: never shown (250.00 in round 1)\nSalt: ALARM in round 1\n")
 }
 
 test "a low reading that no node lives to print is shown at the end" with scenarios {
-  expect_watch(
-    "--down 1:40 --down 2:40 --down 3:40 250,250,250 300,300,300",
+  expect_output(
+    "-t 3 --cold 290 --down 1:40 --down 2:40 --down 3:40 250,250,250 300,300,300",
     exit_code: 4,
     expected: """
       Round 1, nodes 1-3: down
@@ -791,8 +786,8 @@ test "a low reading that no node lives to print is shown at the end" with scenar
 // Node 3 misses round 2's measuring, so it still shows its reading of round 1.
 test "a low reading doesn't vanish behind a later one, and isn't listed if it was shown late"
     with scenarios {
-  expect_watch(
-    "--down 1:40 --down 2:40 --down 3:40-41 100,101,102 289,289,289",
+  expect_output(
+    "-t 3 --cold 290 --down 1:40 --down 2:40 --down 3:40-41 100,101,102 289,289,289",
     exit_code: 4,
     expected: """
       Round 1, nodes 1-3: down
@@ -816,8 +811,9 @@ test "a low reading doesn't vanish behind a later one, and isn't listed if it wa
 // Node 1 is down at the first tick of round 2, and so takes no reading in it.
 test "readings that were never shown come by round and then by sensor, even if they're equal"
     with scenarios {
-  expect_watch(
-    "--ticks 2 --down 1:2- --down 2:2 --down 2:4 --down 3:2 --down 3:4 250,290,250 250,250,250",
+  expect_output(
+    "-t 3 --cold 290 --ticks 2 --down 1:2- --down 2:2 --down 2:4 --down 3:2 --down 3:4 "
+      + "250,290,250 250,250,250",
     exit_code: 4,
     expected: """
       Round 1, nodes 1-3: down
@@ -834,18 +830,17 @@ test "readings that were never shown come by round and then by sensor, even if t
 }
 
 test "a sensor is watched if any one node finds it warm" with scenarios {
-  expect_ending(
-    "--cold 290 --down 1:40 --down 2:40 --down 3:40 --down 4:40 300,300,300,300,300",
-    0,
-    "Salt: warm throughout",
-  )
+  expect output_of(
+    "-t 3 --cold 290 --down 1:40 --down 2:40 --down 3:40 --down 4:40 300,300,300,300,300",
+    exit_code: 0,
+  ).ends_with("\n\nSalt: warm throughout\n")
 }
 
 // Between them, nodes 1 and 2 clear every sensor, because they've heard less than the others.
 const unexplained_by_most = "--ticks 4 --loss 50 --seed 3 565,565,400,400,400,565,565"
 
 test "a round that some nodes find unexplained isn't fully watched" with scenarios {
-  expect_watch(unexplained_by_most, exit_code: 5, expected: """
+  expect_output("-t 3 --cold 290 {unexplained_by_most}", exit_code: 5, expected: """
     Round 1, node 1: explained by faults in 3 and 4
     sensor  reading  standing   in dispute with
          1   565.00  cleared    3
@@ -884,7 +879,8 @@ test "a round that some nodes find unexplained isn't fully watched" with scenari
 }
 
 test "an alarm comes before an unexplained round" with scenarios {
-  expect_ending("--cold 401 {unexplained_by_most}", 4, "Salt: ALARM in round 1")
+  expect output_of("-t 3 --cold 401 {unexplained_by_most}", exit_code: 4)
+    .ends_with("\n\nSalt: ALARM in round 1\n")
 }
 
 test "losing just the last line counts as lost output" with Stdout, Console = FakeStdout.new() {
@@ -999,12 +995,14 @@ test "the drawn cold runs reach every ending and every kind of alarm" with scena
 test "a healthy round is one quiet line, with its range or its one reading" with scenarios {
   expect_output(
     "-t 3 --brief 565,566.5,564,565,565,566,565 565,565,565,565,565,565,565",
-    """
+    exit_code: 0,
+    expected: """
       Round 1, nodes 1-7: no disagreement heard of
       quiet: 1-7 (564.00 to 566.50)
 
       Round 2, nodes 1-7: no disagreement heard of
       quiet: 1-7 (565.00)
+
       """,
   )
 }
@@ -1012,7 +1010,8 @@ test "a healthy round is one quiet line, with its range or its one reading" with
 test "a brief table keeps a faulty sensor, and those in dispute with it" with scenarios {
   expect_output(
     "-t 3 --brief 565,566,400,565,564,565,566.25,565,564.5",
-    """
+    exit_code: 0,
+    expected: """
       Round 1, nodes 1-9: explained by a fault in 3
       sensor  reading  standing  in dispute with
            1   565.00  cleared   3
@@ -1021,28 +1020,28 @@ test "a brief table keeps a faulty sensor, and those in dispute with it" with sc
            4   565.00  cleared   3
            5   564.00  cleared   3
       quiet: 6-9 (564.50 to 566.25)
+
       """,
   )
 }
 
 test "with no row left out, there's no quiet line" with scenarios {
-  expect_output(
-    "-t 3 --brief 565,566,400,565,564",
-    """
-      Round 1, nodes 1-5: explained by a fault in 3
-      sensor  reading  standing  in dispute with
-           1   565.00  cleared   3
-           2   566.00  cleared   3
-           3   400.00  faulty    1, 2, 4, 5
-           4   565.00  cleared   3
-           5   564.00  cleared   3
-      """,
-  )
+  expect_output("-t 3 --brief 565,566,400,565,564", exit_code: 0, expected: """
+    Round 1, nodes 1-5: explained by a fault in 3
+    sensor  reading  standing  in dispute with
+         1   565.00  cleared   3
+         2   566.00  cleared   3
+         3   400.00  faulty    1, 2, 4, 5
+         4   565.00  cleared   3
+         5   564.00  cleared   3
+
+    """)
 }
 
 test "the quiet line comes above the alarms, and a node that's down says so" with scenarios {
-  expect_watch(
-    "--brief --down 7:1-40 300,301,250,300,299,300,301,302,301 300,301,300,300,299,300,301,302,301",
+  expect_output(
+    "-t 3 --cold 290 --brief --down 7:1-40 "
+      + "300,301,250,300,299,300,301,302,301 300,301,300,300,299,300,301,302,301",
     exit_code: 4,
     expected: """
       Round 1, nodes 1-6, 8, 9: explained by a fault in 3
@@ -1069,7 +1068,7 @@ test "the quiet line comes above the alarms, and a node that's down says so" wit
 }
 
 test "a low reading that's cleared is quiet, and still raises its alarm" with scenarios {
-  expect_watch("--brief 291,289.5,290", exit_code: 4, expected: """
+  expect_output("-t 3 --cold 290 --brief 291,289.5,290", exit_code: 4, expected: """
     Round 1, nodes 1-3: no disagreement heard of
     quiet: 1-3 (289.50 to 291.00)
     ALARM at 2: cold (289.50 in round 1)
@@ -1079,21 +1078,21 @@ test "a low reading that's cleared is quiet, and still raises its alarm" with sc
 }
 
 test "a brief table keeps the undecided" with scenarios {
-  expect_output(
-    "-t 3 --brief --accuse 3:4 565,565,565,565,566,565",
-    """
-      Round 1, nodes 1-6: explained by a fault in 3, or a fault in 4
-      sensor  reading  standing   in dispute with
-           3   565.00  undecided  4
-           4   565.00  undecided  3
-      quiet: 1, 2, 5, 6 (565.00 to 566.00)
-      """,
-  )
+  expect_output("-t 3 --brief --accuse 3:4 565,565,565,565,566,565", exit_code: 0, expected: """
+    Round 1, nodes 1-6: explained by a fault in 3, or a fault in 4
+    sensor  reading  standing   in dispute with
+         3   565.00  undecided  4
+         4   565.00  undecided  3
+    quiet: 1, 2, 5, 6 (565.00 to 566.00)
+
+    """)
 }
 
 test "a brief table keeps a sensor whose reading is missing" with scenarios {
-  with_tool(() => {
-    expected = """
+  expect_output(
+    "-t 3 --brief --cold 90 --down 2:41 99.5,100.25,101,100 99,100,101,100",
+    exit_code: 5,
+    expected: """
       Round 1, nodes 1-4: no disagreement heard of
       quiet: 1-4 (99.50 to 101.00)
       all warm
@@ -1105,85 +1104,86 @@ test "a brief table keeps a sensor whose reading is missing" with scenarios {
       unwatched: 2
 
       Salt: not fully watched in round 2
-      """
-    expect run_command("-t 3 --brief --cold 90 --down 2:41 99.5,100.25,101,100 99,100,101,100")
-      == CommandResult { exit_code: 5, stdout: "{expected}\n" }
-  })
-}
-
-// Sensor 5 is in no dispute, and is the coldest of all.
-test "an unexplained disagreement shows every reading, even with --brief" with scenarios {
-  expect_output(
-    "-t 3 --brief 565,565,400,400,398,400,400,565,565,565",
-    """
-      Round 1, nodes 1-10: UNEXPLAINED DISAGREEMENT, which no two faulty instruments account for
-      sensor  reading  standing  in dispute with
-           1   565.00  -         3
-           2   565.00  -         3, 4
-           3   400.00  -         1, 2
-           4   400.00  -         2
-           5   398.00  -
-           6   400.00  -         8
-           7   400.00  -         8, 9
-           8   565.00  -         6, 7
-           9   565.00  -         7
-          10   565.00  -
       """,
   )
 }
 
-test "an unexplained round keeps its rows above its alarms" with scenarios {
-  expect_watch("--brief 565,565,250,250,248,250,250,565,565,565", exit_code: 4, expected: """
+// Sensor 5 is in no dispute, and is the coldest of all.
+test "an unexplained disagreement shows every reading, even with --brief" with scenarios {
+  expect_output("-t 3 --brief 565,565,400,400,398,400,400,565,565,565", exit_code: 0, expected: """
     Round 1, nodes 1-10: UNEXPLAINED DISAGREEMENT, which no two faulty instruments account for
     sensor  reading  standing  in dispute with
          1   565.00  -         3
          2   565.00  -         3, 4
-         3   250.00  -         1, 2
-         4   250.00  -         2
-         5   248.00  -
-         6   250.00  -         8
-         7   250.00  -         8, 9
+         3   400.00  -         1, 2
+         4   400.00  -         2
+         5   398.00  -
+         6   400.00  -         8
+         7   400.00  -         8, 9
          8   565.00  -         6, 7
          9   565.00  -         7
         10   565.00  -
-    ALARM at 3: cold (250.00 in round 1)
-    ALARM at 4: cold (250.00 in round 1)
-    ALARM at 5: cold (248.00 in round 1)
-    ALARM at 6: cold (250.00 in round 1)
-    ALARM at 7: cold (250.00 in round 1)
-    unwatched: 1, 2, 8-10
 
-    Salt: ALARM in round 1
     """)
+}
+
+test "an unexplained round keeps its rows above its alarms" with scenarios {
+  expect_output(
+    "-t 3 --cold 290 --brief 565,565,250,250,248,250,250,565,565,565",
+    exit_code: 4,
+    expected: """
+      Round 1, nodes 1-10: UNEXPLAINED DISAGREEMENT, which no two faulty instruments account for
+      sensor  reading  standing  in dispute with
+           1   565.00  -         3
+           2   565.00  -         3, 4
+           3   250.00  -         1, 2
+           4   250.00  -         2
+           5   248.00  -
+           6   250.00  -         8
+           7   250.00  -         8, 9
+           8   565.00  -         6, 7
+           9   565.00  -         7
+          10   565.00  -
+      ALARM at 3: cold (250.00 in round 1)
+      ALARM at 4: cold (250.00 in round 1)
+      ALARM at 5: cold (248.00 in round 1)
+      ALARM at 6: cold (250.00 in round 1)
+      ALARM at 7: cold (250.00 in round 1)
+      unwatched: 1, 2, 8-10
+
+      Salt: ALARM in round 1
+      """,
+  )
 }
 
 test "a reading that's left out doesn't widen its column" with scenarios {
   expect_output(
     "-t 3 --brief --accuse 1:2 9997,9998,9999,10000,9999,9998",
-    """
+    exit_code: 0,
+    expected: """
       Round 1, nodes 1-6: explained by a fault in 1, or a fault in 2
       sensor  reading  standing   in dispute with
            1  9997.00  undecided  2
            2  9998.00  undecided  1
       quiet: 3-6 (9998.00 to 10000.00)
+
       """,
   )
 }
 
 test "the quiet line orders readings below zero by their values" with scenarios {
-  expect_output(
-    "-t 3 --brief -0.5,-2,1",
-    """
-      Round 1, nodes 1-3: no disagreement heard of
-      quiet: 1-3 (-2.00 to 1.00)
-      """,
-  )
+  expect_output("-t 3 --brief -0.5,-2,1", exit_code: 0, expected: """
+    Round 1, nodes 1-3: no disagreement heard of
+    quiet: 1-3 (-2.00 to 1.00)
+
+    """)
 }
 
 test "quiet sensors that read far apart get a line for each stretch" with scenarios {
   expect_output(
     "-t 3 --brief --down 1 --down 2 565,565,400,400,400,400,400,565,565,565,565,565",
-    """
+    exit_code: 0,
+    expected: """
       Round 1, nodes 1, 2: down
 
       Round 1, nodes 3-12: explained by faults in 6 and 7, or faults in 7 and 8, or faults in 8 and 9
@@ -1196,13 +1196,15 @@ test "quiet sensors that read far apart get a line for each stretch" with scenar
            9   565.00  undecided  7
       quiet: 3-5 (400.00)
       quiet: 10-12 (565.00)
+
       """,
   )
 }
 
 test "a difference of exactly the tolerance keeps one quiet line" with scenarios {
-  expect_watch(
-    "--brief --down 5 300,301,301,301,301,302,303,302,301 300,301,301,301,301,302,303.01,302,301",
+  expect_output(
+    "-t 3 --cold 290 --brief --down 5 "
+      + "300,301,301,301,301,302,303,302,301 300,301,301,301,301,302,303.01,302,301",
     exit_code: 5,
     expected: """
       Round 1, nodes 1-4, 6-9: no disagreement heard of
@@ -1231,7 +1233,8 @@ test "a difference of exactly the tolerance keeps one quiet line" with scenarios
 test "a stretch may be one sensor, isn't cut further, and ends at the last sensor" with scenarios {
   expect_output(
     "-t 3 --brief --down 2:1 --down 5:1 300,0,302,303,0,305,304,302,301,300",
-    """
+    exit_code: 0,
+    expected: """
       Round 1, nodes 1-10: no disagreement heard of
       sensor  reading  standing   in dispute with
            2  missing  undecided
@@ -1239,6 +1242,7 @@ test "a stretch may be one sensor, isn't cut further, and ends at the last senso
       quiet: 1 (300.00)
       quiet: 3, 4 (302.00 to 303.00)
       quiet: 6-10 (300.00 to 305.00)
+
       """,
   )
 }
@@ -1246,28 +1250,19 @@ test "a stretch may be one sensor, isn't cut further, and ends at the last senso
 test "quiet readings may be as far apart as any two numbers" with scenarios {
   top = "92233720368547758.07"
   missed = "--down 1:1 --down 2:1 --down 6:1 --down 7:1"
-  with_tool(() => {
-    expect run_command(
-      "-t 3 --brief {missed} 0,0,{top},{top},{top},0,0,-{top},-{top},-{top}"
-    ).stdout.ends_with("\nquiet: 3-5 ({top})\nquiet: 8-10 (-{top})\n\n")
-  })
+  expect output_of("-t 3 --brief {missed} 0,0,{top},{top},{top},0,0,-{top},-{top},-{top}")
+    .ends_with("\nquiet: 3-5 ({top})\nquiet: 8-10 (-{top})\n\n")
 }
 
 test "the help shows --brief" with scenarios {
-  with_tool(() => {
-    expect run_command("--help").stdout.contains("\n  --brief  ")
-  })
+  expect output_of("--help").contains("\n  --brief  ")
 }
 
 test "the help gives the default length of a round, and says that it may not be enough"
     with scenarios {
-  with_tool(() => {
-    help = run_command("--help").stdout.words().list().join(" ")
-    expect help.contains(
-      "by default 40, or half the number of sensors rounded up, whichever is more"
-    )
-    expect help.contains("a bad network, or more than two dead nodes, may still need more")
-  })
+  help = output_of("--help").words().list().join(" ")
+  expect help.contains("by default 40, or half the number of sensors rounded up, whichever is more")
+  expect help.contains("a bad network, or more than two dead nodes, may still need more")
 }
 
 // Returns what the run prints with --brief, having compared it with the same run without.
