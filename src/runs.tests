@@ -1,4 +1,4 @@
-// Helpers that draw whole runs for tests.
+// Helpers that draw whole runs for tests, and write them as arguments.
 import random
 import ./evidence { Outcome }
 import ./lies { Lie }
@@ -156,4 +156,42 @@ pub fn random_slope_run(edit rng: random.Rng) -> Run {
   }
 
   Run { plan, rounds }
+}
+
+// The arguments that make the command play this run.
+pub fn command_line(run: Run) -> Text {
+  plan = run.plan
+  var line = "-t {plan.ring.tolerance} --ticks {plan.ticks_per_round} --seed {plan.seed}"
+  line.add(" --loss {plan.conditions.loss} --delay {plan.conditions.max_delay}")
+  if plan.cold is some(cold) { line.add(" --cold {cold}") }
+  for outage in plan.outages {
+    line.add(" --down {outage.sensor + 1}:{outage.first}-")
+    if outage.last is some(last) { line.add("{last}") }
+  }
+
+  for lie in plan.lies {
+    line.add(if lie.outcome == :agrees { " --vouch" } else { " --accuse" })
+    line.add(" {lie.judge + 1}")
+    if lie.subject is some(subject) { line.add(":{subject + 1}") }
+  }
+
+  for readings in run.rounds {
+    line.add(" {readings.map(reading => reading.text()).join(",")}")
+  }
+
+  line
+}
+
+fn contradict(a: Lie, b: Lie) -> Bool {
+  a.judge == b.judge
+    and a.outcome != b.outcome
+    and (a.subject is none or b.subject is none or a.subject == b.subject)
+}
+
+// The model can't follow a bad network or a two-faced liar's choices. Other tests have those.
+pub fn without_chance(take run: Run) -> Run {
+  run.plan.conditions = Conditions {}
+  lies = run.plan.lies
+  run.plan.lies = lies.filter(lie => not lies.any(other => contradict(lie, other)))
+  run
 }
