@@ -1,12 +1,7 @@
-// These tests run the real main on a simulated machine.
-import random
+// These tests run the real main on a simulated machine. They cover its arguments, its help and lost
+// output. Those in command/ cover what it prints, and share the helpers below.
 import system { FakeStdout, Stdout }
 import server/scenarios { CommandResult, run_command }
-import ./model { Had, Played }
-import ./printed { Watched, read_rounds, read_watched }
-import ./runs {
-  Run, command_line, random_blackout_run, random_cold_run, random_patch_run, without_chance,
-}
 
 pub fn with_tool(scene: fn()) { scenarios.run(main, autostart: false, scene) }
 
@@ -33,22 +28,6 @@ fn expect_refusal(arguments: Str, message: Str) {
     expect run_command(arguments)
       == CommandResult { exit_code: 2, stderr: "sensors: {message} (see --help)\n" }
   })
-}
-
-fn round_length(size: Size, options: [Str]) -> Int {
-  readings = List.filled(size, "565").join(",")
-  make_plan(cli.parse<Options>(program, ["-t", "3", readings[..]] + options)).ticks_per_round
-}
-
-test round_length {
-  3, []                  => 40
-  80, []                 => 40
-  81, []                 => 41
-  82, []                 => 41
-  100, []                => 50
-  1001, []               => 501
-  3, ["--ticks", "1"]    => 1
-  100, ["--ticks", "40"] => 40
 }
 
 table Mistake   | arguments: Str                              | message: Str {
@@ -96,113 +75,20 @@ test "--brief, outages and lies can be repeated" with scenarios {
   })
 }
 
-test "losing just the last line counts as lost output" with Stdout, Console = FakeStdout.new() {
-  Stdout.write_unbuffered.answer_next(:done)
-  Stdout.write_unbuffered.answer_next(:failed(:full))
-  plan = Plan { ring: Ring { size: 3, tolerance: 3 }, ticks_per_round: 2, cold: 290 }
-  expect play(plan, [Readings { values: [300, 300, 300] }], :full) fails io.Error {
-    reason: :full,
-    ..,
-  }
+fn round_length(size: Size, options: [Str]) -> Int {
+  readings = List.filled(size, "565").join(",")
+  make_plan(cli.parse<Options>(program, ["-t", "3", readings[..]] + options)).ticks_per_round
 }
 
-fn run_watched(run: Run) -> Watched {
-  ended = run_command(command_line(run))
-  expect ended.stderr == ""
-  watched = read_watched(ended.stdout, u8(ended.exit_code), run.plan.ring.size)
-
-  // Apart from any model, an unexplained disagreement never ends with 0.
-  expect not (ended.stdout.contains("UNEXPLAINED") and ended.exit_code == 0)
-
-  // Each low reading that a node took is in an alarm line, and gives 4.
-  printed_lows = watched.alarms().map(alarm => (alarm.sensor, alarm.reading, alarm.round))
-  for at, readings in run.rounds {
-    for sensor, reading in readings {
-      if reading < 290 and model.is_up(run.plan, sensor, at * run.plan.ticks_per_round + 1) {
-        expect printed_lows.has((sensor, reading, at + 1)) and ended.exit_code == 4
-      }
-    }
-  }
-
-  watched
-}
-
-test "on a perfect network, the alarms and the exit code are the plain model's" (seed: Int)
-    with scenarios {
-  var rng = random.new(seed)
-  run = without_chance(random_cold_run(edit rng))
-  with_tool(() => {
-    expect run_watched(run)
-      == model.watch(290, run.plan.ring.size, model.play(run.plan, run.rounds))
-  })
-}
-
-// The readings that a node is known to have had by a round's end: its own, those in its table, and
-// those that its alarms show.
-fn known_to_have_had(run: Run, watched: Watched, at: Int, node: Size) -> List<Had> {
-  var had = List<Had>()
-  for sensor, reading in run.rounds[at] {
-    took_it = sensor == node and model.is_up(run.plan, node, at * run.plan.ticks_per_round + 1)
-    if took_it or model.row_of(sensor, watched.views[at][node])?.reading is not none {
-      had.push(Had { sensor, reading, round: at + 1 })
-    }
-  }
-
-  for alarm in watched.lookouts[at][node]?.alarms else [] {
-    expect alarm.reading == run.rounds[alarm.round - 1][alarm.sensor]
-    had.push(Had { sensor: alarm.sensor, reading: alarm.reading, round: alarm.round })
-  }
-
-  had
-}
-
-fn checked_on_a_bad_network(run: Run) -> Watched {
-  size = run.plan.ring.size
-  watched = run_watched(run)
-  had = List.filled_by(run.rounds.size, at => {
-    List.filled_by(size, node => known_to_have_had(run, watched, at, node))
-  })
-
-  expect watched == model.watch(290, size, Played { views: watched.views, had })
-
-  // Apart from any model, a low reading never ends with 0, and the option changes no table.
-  has_low = run.rounds.any(readings => readings.any(reading => reading < 290))
-  expect not (has_low and watched.ending.exit_code == 0)
-  plain = run_command(command_line(Run { ..run, plan: Plan { ..run.plan, cold: none } }))
-  expect read_rounds(plain.stdout, size) == watched.views
-  watched
-}
-
-test "on a bad network, an alarm is held until it's lifted, and no table changes" (seed: Int)
-    with scenarios {
-  var rng = random.new(seed)
-  run = random_cold_run(edit rng)
-  with_tool(() => { _ = checked_on_a_bad_network(run) })
-}
-
-test "whenever the power fails, each low reading that a node took is printed" (seed: Int)
-    with scenarios {
-  var rng = random.new(seed)
-  run = random_blackout_run(edit rng)
-  with_tool(() => { _ = checked_on_a_bad_network(run) })
-}
-
-test "however little the other nodes have heard, an unexplained round isn't warm" (seed: Int)
-    with scenarios {
-  var rng = random.new(seed)
-  run = random_patch_run(edit rng)
-  with_tool(() => { _ = checked_on_a_bad_network(run) })
-}
-
-test "the drawn cold runs reach every ending and every kind of alarm" with scenarios {
-  with_tool(() => {
-    var rng = random.new(1)
-    runs = List.filled_by(30, _ => checked_on_a_bad_network(random_cold_run(edit rng)))
-      + List.filled_by(10, _ => checked_on_a_bad_network(random_blackout_run(edit rng)))
-    expect Set.of(runs.map(run => run.ending.exit_code)).keys().sorted() == [0, 4, 5]
-    words = runs.flat_map(run => run.alarms()).map(alarm => alarm.words)
-    expect Set.of(words).keys().sorted() == ["cold", "cold or faulty", "never shown", "not lifted"]
-  })
+test round_length {
+  3, []                  => 40
+  80, []                 => 40
+  81, []                 => 41
+  82, []                 => 41
+  100, []                => 50
+  1001, []               => 501
+  3, ["--ticks", "1"]    => 1
+  100, ["--ticks", "40"] => 40
 }
 
 test "the help shows --brief" with scenarios {
@@ -214,4 +100,14 @@ test "the help gives the default length of a round, and says that it may not be 
   help = output_of("--help").words().list().join(" ")
   expect help.contains("by default 40, or half the number of sensors rounded up, whichever is more")
   expect help.contains("a bad network, or more than two dead nodes, may still need more")
+}
+
+test "losing just the last line counts as lost output" with Stdout, Console = FakeStdout.new() {
+  Stdout.write_unbuffered.answer_next(:done)
+  Stdout.write_unbuffered.answer_next(:failed(:full))
+  plan = Plan { ring: Ring { size: 3, tolerance: 3 }, ticks_per_round: 2, cold: 290 }
+  expect play(plan, [Readings { values: [300, 300, 300] }], :full) fails io.Error {
+    reason: :full,
+    ..,
+  }
 }
