@@ -1,4 +1,4 @@
-fn ring_of(size: Size) -> Ring { Ring { size, tolerance: 3 } }
+import ./samples { ring_of }
 
 test "neighbors are the two nearest on each side, around the join too" {
   expect ring_of(8).neighbors(4) == [2, 3, 5, 6]

@@ -1,9 +1,7 @@
 #!/bin/sh
 # Runs the built program, $PROGRAM, on rings that need more than 40 ticks, without --ticks.
 set -eu
-
-# The readings of a ring of $1 sensors, of which number $2 reads low.
-ring() { seq "$1" | awk -v cold="$2" '{ print ($1 == cold) ? 400 : 565 }' | paste -sd, -; }
+. "$(dirname "$0")/ring.sh"
 
 # The reports go the long way round two dead nodes.
 "$PROGRAM" -t 3 --brief --down 1 --down 2 "$(ring 100 3)" > out
@@ -22,7 +20,7 @@ quiet: 6-100 (565.00)
 END
 
 # Tick 41 is the last of round 1.
-"$PROGRAM" -t 3 --brief --down 5:41 "$(ring 81 none)" "$(ring 81 none)" > out
+"$PROGRAM" -t 3 --brief --down 5:41 "$(ring 81)" "$(ring 81)" > out
 diff - out <<END
 Round 1, nodes 1-4, 6-81: no disagreement heard of
 quiet: 1-81 (565.00)

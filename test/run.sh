@@ -1,23 +1,24 @@
 #!/bin/sh
-# Runs the built program, $PROGRAM, on a ring far larger than a tank's, over a bad network.
+# Runs the built program, $PROGRAM, on rings far larger than a tank's: over a bad network, with
+# --cold and with --brief. Then checks its exit codes for a wrong argument and for lost output.
 set -eu
+. "$(dirname "$0")/ring.sh"
 
-# Of 100 sensors, the 10th and the 70th read low.
-readings=$(seq 100 | awk '{ print ($1 == 10 || $1 == 70) ? 400 : 565 }' | paste -sd, -)
-"$PROGRAM" --tolerance 3 --loss 30 --delay 3 --ticks 120 "$readings" > out
+# Two sensors that read low are found, though messages are lost and late.
+"$PROGRAM" --tolerance 3 --loss 30 --delay 3 --ticks 120 "$(ring 100 10 70)" > out
 
 test "$(grep Round out)" = 'Round 1, nodes 1-100: explained by faults in 10 and 70'
 test "$(awk '$3 == "faulty" { print $1 }' out | paste -sd, -)" = 10,70
 test "$(grep -c cleared out)" = 98
 
 # The largest ring that every report crosses in a round of 40 ticks.
-readings=$(seq 157 | awk '{ print ($1 == 1) ? 400 : 565 }' | paste -sd, -)
+readings=$(ring 157 1)
 "$PROGRAM" --tolerance 3 --ticks 40 "$readings" > out
 test "$(grep Round out)" = 'Round 1, nodes 1-157: explained by a fault in 1'
 
 # On that ring, every node holds its alarm through a round in which the cold sensor is down. A round
 # has 79 ticks by default.
-warm=$(seq 157 | awk '{ print 565 }' | paste -sd, -)
+warm=$(ring 157)
 code=0
 "$PROGRAM" --tolerance 3 --cold 500 --down 1:80-158 "$readings" "$warm" "$warm" > out || code=$?
 test "$code" = 4
@@ -63,6 +64,7 @@ all warm
 Salt: ALARM in rounds 1, 2
 END
 
+# A wrong argument is refused.
 code=0
 "$PROGRAM" --tolerance 3 565,565 2> err || code=$?
 test "$code" = 2
