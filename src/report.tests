@@ -11,7 +11,7 @@ fn checked_views(run: Run) -> List<View> {
     conclusions = simulation.run_round(readings)
     output.add(describe_round(simulation, conclusions, :full))
     expected.push(simulation.nodes.map(node => {
-      if simulation.is_down(node.sensor) { return View.down }
+      if simulation.plan.is_down(node.sensor, simulation.tick) { return View.down }
       heard = node.evidence
       model.view(size, at + 1, Knowledge {
         round: heard.round,

@@ -36,7 +36,7 @@ pub spec fn Plan.has_power(self, sensor: Int, tick: Int) -> Bool {
   }
 }
 
-fn Plan.is_down(self, sensor: Sensor, tick: Int) -> Bool {
+pub fn Plan.is_down(self, sensor: Sensor, tick: Int) -> Bool {
   @outages.any(
     outage => outage.sensor == sensor and outage.first <= tick <= (outage.last else tick)
   )
@@ -78,7 +78,7 @@ spec fn Simulation.could_be(self, world: World) -> Bool {
 // Some explanation fits for each node that has a table of this round.
 pub spec fn Simulation.is_explained_to_all(self) -> Bool {
   every node in @nodes {
-    if not @is_down(node.sensor) and node.evidence.round == @round {
+    if not @plan.is_down(node.sensor, @tick) and node.evidence.round == @round {
       any explanation: Explanation { is_allowed(explanation, node.ring, node.evidence) }
     }
   }
@@ -87,7 +87,7 @@ pub spec fn Simulation.is_explained_to_all(self) -> Bool {
 // There's a conclusion for each node, and it's that node's own.
 pub spec fn Simulation.ended_with(self, conclusions: [Conclusion]) -> Bool {
   conclusions.size == @nodes.size and every sensor, node in @nodes {
-    if @is_down(sensor) {
+    if @plan.is_down(sensor, @tick) {
       conclusions[sensor] == :down
     } else {
       node.concludes(conclusions[sensor], @round)
@@ -155,7 +155,7 @@ pub fn Simulation.run_round(edit self, readings: [Celsius]) -> List<Conclusion> 
     if node.watch is some(watch) {
       every sensor: Sensor {
         watch.is_warm(sensor, @round)
-          == (not @is_down(node.sensor) and node.finds_warm(sensor, @round))
+          == (not @plan.is_down(node.sensor, @tick) and node.finds_warm(sensor, @round))
       }
     }
   }
@@ -242,8 +242,6 @@ pub fn Simulation.run_round(edit self, readings: [Celsius]) -> List<Conclusion> 
   conclusions
 }
 
-pub fn Simulation.is_down(self, sensor: Sensor) -> Bool { @plan.is_down(sensor, @tick) }
-
 // A node that's down waits as it will restart, with only what it had saved.
 fn Simulation.cut_power(edit self) {
   claim every at, node in @nodes { node.keeps_watch((old @nodes)[at]) }
@@ -284,13 +282,13 @@ fn Simulation.gossip(edit self) {
   claim before Network.send(_, to, message) {
     any node in old @nodes {
       node.ring.are_neighbors(node.sensor, to)
-        and not (old self).is_down(node.sensor)
+        and not (old @plan).is_down(node.sensor, old @tick)
         and is_message_from(message.value, node, old @plan.lies)
     }
   }
 
   for node in @nodes {
-    if @is_down(node.sensor) { continue }
+    if @plan.is_down(node.sensor, @tick) { continue }
     truth = Frozen.of(node.evidence)
     is_liar = @plan.lies.any(lie => lie.judge == node.sensor)
     for neighbor in node.neighbors {
@@ -300,7 +298,7 @@ fn Simulation.gossip(edit self) {
   }
 
   for packet in @network.tick() {
-    if not @is_down(packet.to) { @nodes[packet.to].receive(packet.message.value) }
+    if not @plan.is_down(packet.to, @tick) { @nodes[packet.to].receive(packet.message.value) }
   }
 }
 
@@ -308,7 +306,7 @@ fn Simulation.end_round(edit self) -> List<Conclusion> {
   claim @ended_with(result)
   claim every sensor, node in @nodes { node.saved == (old @nodes)[sensor].saved }
   claim every at, node in @nodes {
-    if @is_down(at) {
+    if @plan.is_down(at, @tick) {
       identical(node, (old @nodes)[at])
     } else {
       node.has_found_warm((old @nodes)[at], @round)

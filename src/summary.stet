@@ -37,7 +37,7 @@ pub fn Summary.new() -> Summary { Summary {} }
 // A node that's up at the round's end has an alarm with this very reading.
 spec fn is_shown(low: LowReading, simulation: Simulation) -> Bool {
   any node in simulation.nodes {
-    not simulation.is_down(node.sensor)
+    not simulation.plan.is_down(node.sensor, simulation.tick)
       and node.watch is some(watch)
       and watch.alarm(low.sensor) == low
   }
