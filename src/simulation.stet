@@ -1,4 +1,6 @@
 // Drives a ring of nodes over the simulated network, a tick at a time.
+part guarantees
+
 import random
 import ./conclusion { Conclusion }
 import ./diagnosis { diagnose }
@@ -117,92 +119,23 @@ pub fn Simulation.run_round(edit self, readings: [Celsius]) -> List<Conclusion> 
   claim @round == old @round + 1 and @plan == old @plan
   claim @tick == old @tick + @plan.ticks_per_round
   claim @ended_with(result)
-
-  // A node measures if it's up at the round's first tick, and no restart loses or changes that.
-  claim every sensor, node in @nodes {
-    node.saved
-      == if @plan.is_down(sensor, old @tick + 1) {
-        (old @nodes)[sensor].saved
-      } else {
-        Measurement { round: @round, reading: readings[sensor] }
-      }
-  }
-
-  // However many instruments are faulty, each reading that a node has for this round is the one
-  // that was given for that sensor.
-  claim every node in @nodes {
-    if node.evidence.round == @round {
-      every sensor, reading in node.evidence.readings { readings.get(sensor) == reading }
-    }
-  }
-
-  // With at most two faulty, no node's diagnosis of this round does harm.
-  claim every world: World {
-    if @plan.allows(world)
-        and world.round == @round
-        and world.readings == readings
-        and is_within_design(world) {
-      every node in @nodes {
-        if diagnose(node.ring, node.evidence) returns found {
-          if node.evidence.round == @round { is_harmless(found, world) }
-        }
-      }
-    }
-  }
-
-  // A node finds a sensor warm exactly if it's up, and its table says so.
-  claim every node in @nodes {
-    if node.watch is some(watch) {
-      every sensor: Sensor {
-        watch.is_warm(sensor, @round)
-          == (not @plan.is_down(node.sensor, @tick) and node.finds_warm(sensor, @round))
-      }
-    }
-  }
-
-  // Whatever the sensors say of each other, one that was given a low reading is never found warm.
-  claim every node in @nodes {
-    if node.watch is some(watch) {
-      every sensor, reading in readings {
-        if watch.is_warm(sensor, @round) { reading >= watch.cold }
-      }
-    }
-  }
-
-  // No silence, lie or restart ends an alarm. Only finding the sensor warm does.
-  claim every at, node in @nodes {
-    if (old @nodes)[at].watch is some(before) {
-      node.watch is some(watch) and every sensor: Sensor {
-        if before.alarm(sensor) is some(low) and not watch.is_warm(sensor, @round) {
-          watch.alarm(sensor) is some(held) and held.round >= low.round
-        }
-      }
-    }
-  }
-
-  // A node has an alarm for each low reading of this round that it took, or has in its table.
-  claim every node in @nodes {
-    if node.watch is some(watch) {
-      every sensor, reading in readings {
-        took_it = sensor == node.sensor and not @plan.is_down(sensor, old @tick + 1)
-        shows_it = node.evidence.round == @round and node.evidence.readings.has(sensor)
-        if reading < watch.cold and (took_it or shows_it) { watch.alarm(sensor) is not none }
-      }
-    }
-  }
+  claim @has_measured(old @nodes, readings, old @tick + 1)
+  claim @has_only_given_readings(readings)
+  claim @does_no_harm(readings)
+  claim @finds_warm_by_its_tables()
+  claim @finds_no_low_warm(readings)
+  claim @holds_alarms(old @nodes)
+  claim @has_alarms_for_lows(readings, old @tick + 1)
 
   @round += 1
   @shown = proof_only(readings)
   for step in 0..@plan.ticks_per_round {
     invariant @tick == old @tick + step
-    invariant every at, node in @nodes { node.keeps_watch((old @nodes)[at]) }
-    invariant every sensor, node in @nodes {
-      node.saved
-        == if step == 0 or @plan.is_down(sensor, old @tick + 1) {
-          (old @nodes)[sensor].saved
-        } else {
-          Measurement { round: @round, reading: readings[sensor] }
-        }
+    invariant @keeps_watches(old @nodes)
+    invariant if step == 0 {
+      @keeps_saved(old @nodes)
+    } else {
+      @has_measured(old @nodes, readings, old @tick + 1)
     }
 
     @tick += 1
@@ -212,40 +145,14 @@ pub fn Simulation.run_round(edit self, readings: [Celsius]) -> List<Conclusion> 
   }
 
   conclusions = @end_round()
-
-  spec with_liars = World {
-    ring: @plan.ring,
-    round: @round,
-    readings,
-    faulty: @plan.lies.map(lie => lie.judge),
-  }
-
-  prove @could_be(with_liars)
-  prove every world: World {
-    if @could_be(world) and world.round == @round and is_within_design(world) {
-      every node in @nodes {
-        if diagnose(node.ring, node.evidence) returns found {
-          if node.evidence.round == @round { is_harmless(found, world) }
-        }
-      }
-    }
-  } by {
-    prove every node in @nodes {
-      if diagnose(node.ring, node.evidence) returns found {
-        if node.evidence.round == @round { is_harmless(found, world) }
-      }
-    } by {
-      a_diagnosis_does_no_harm(node.evidence, world)
-    }
-  }
-
+  proof truth_is_kept(self, readings)
   conclusions
 }
 
 // A node that's down waits as it will restart, with only what it had saved.
 fn Simulation.cut_power(edit self) {
-  claim every at, node in @nodes { node.keeps_watch((old @nodes)[at]) }
-  claim every sensor, node in @nodes { node.saved == (old @nodes)[sensor].saved }
+  claim @keeps_watches(old @nodes)
+  claim @keeps_saved(old @nodes)
 
   for edit node in @nodes {
     if @plan.is_down(node.sensor, @tick) {
@@ -258,15 +165,8 @@ fn Simulation.measure(edit self, readings: [Celsius]) {
   proved require readings == @shown, readings.size == @nodes.size
   proved require every node in @nodes { (node.saved?.round else 0) < @round }
 
-  claim every at, node in @nodes { node.keeps_watch((old @nodes)[at]) }
-  claim every sensor, node in @nodes {
-    node.saved
-      == if @plan.is_down(sensor, @tick) {
-        (old @nodes)[sensor].saved
-      } else {
-        Measurement { round: @round, reading: readings[sensor] }
-      }
-  }
+  claim @keeps_watches(old @nodes)
+  claim @has_measured(old @nodes, readings, @tick)
 
   for edit node in @nodes {
     if @plan.is_down(node.sensor, @tick) { continue }
@@ -275,8 +175,8 @@ fn Simulation.measure(edit self, readings: [Celsius]) {
 }
 
 fn Simulation.gossip(edit self) {
-  claim every at, node in @nodes { node.keeps_watch((old @nodes)[at]) }
-  claim every sensor, node in @nodes { node.saved == (old @nodes)[sensor].saved }
+  claim @keeps_watches(old @nodes)
+  claim @keeps_saved(old @nodes)
 
   // Each message is from a neighbor that's up, and is bent only as the plan says.
   claim before Network.send(_, to, message) {
@@ -304,7 +204,7 @@ fn Simulation.gossip(edit self) {
 
 fn Simulation.end_round(edit self) -> List<Conclusion> {
   claim @ended_with(result)
-  claim every sensor, node in @nodes { node.saved == (old @nodes)[sensor].saved }
+  claim @keeps_saved(old @nodes)
   claim every at, node in @nodes {
     if @plan.is_down(at, @tick) {
       identical(node, (old @nodes)[at])
