@@ -79,6 +79,18 @@ pub fn opponents(sensor: Sensor, evidence: Evidence) -> List<Sensor> {
   judges(sensor, :disagrees, evidence) + accused
 }
 
+spec fn is_in_dispute(sensor: Sensor, evidence: Evidence) -> Bool {
+  any verdict in evidence.verdicts {
+    verdict.outcome == :disagrees and (verdict.judge == sensor or verdict.subject == sensor)
+  }
+}
+
+fn has_opponent(sensor: Sensor, evidence: Evidence) -> Bool {
+  claim result == is_in_dispute(sensor, evidence)
+
+  not opponents(sensor, evidence).is_empty()
+}
+
 fn has_sound_member(sensors: [Sensor], explanation: Explanation) -> Bool {
   sensors.any(sensor => not explanation.includes(sensor))
 }
@@ -146,4 +158,23 @@ pub fn diagnose(ring: Ring, evidence: Evidence) -> Diagnosis {
 
   standings = List.filled_by(ring.size, sensor => standing(sensor, fitting, ring, evidence))
   :explained(explanations.smallest(fitting, ring, evidence), standings)
+}
+
+pub spec fn is_quiet(sensor: Sensor, ring: Ring, evidence: Evidence, found: Diagnosis) -> Bool {
+  sensor < ring.size
+    and found is :explained(_, standings)
+    and standings.get(sensor) == :cleared
+    and not is_in_dispute(sensor, evidence)
+}
+
+// The sensors that are cleared and in no dispute. When no explanation fits, none is quiet: the
+// middle of a wide cold spot is in no dispute.
+pub fn quiet_sensors(ring: Ring, evidence: Evidence, found: Diagnosis) -> List<Sensor> {
+  claim every sensor: Sensor {
+    result.has(sensor) == is_quiet(sensor, ring, evidence, found)
+  }
+
+  :explained(_, standings) = found else return []
+  ring.sensors()
+    .filter(sensor => standings[sensor] == :cleared and not has_opponent(sensor, evidence))
 }

@@ -1,7 +1,7 @@
 // Words the nodes' conclusions for the operator. Sensors are numbered from 1 here.
 import unicode
 import ./conclusion { Conclusion }
-import ./diagnosis { Diagnosis }
+import ./diagnosis { Diagnosis, is_quiet, quiet_sensors }
 import ./evidence { Evidence, RoundNumber }
 import ./explanations { Explanation, is_allowed }
 import ./node { Node }
@@ -13,8 +13,9 @@ import ./watch { LowReading, Watch }
 // Whether a table has every sensor's row, or gives just the range of the routine ones.
 pub type Detail = full | brief
 
-// What each node concludes at the end of the latest round. Nodes that say the same share a table.
-// The same ones share a brief table, since a round has only one reading for a row that's left out.
+// What each node concludes at the end of the latest round. Nodes whose text is the same share a
+// table. --brief can't make two different tables the same: wherever a sensor's row is left out, it
+// would have said "cleared", with no dispute and with the one reading that was given for the round.
 pub fn describe_round(simulation: Simulation, conclusions: [Conclusion], detail: Detail) -> Text {
   // Only this round's diagnoses come under this round's heading.
   proved require simulation.ended_with(conclusions)
@@ -60,39 +61,21 @@ fn describe_view(ring: Ring, evidence: Evidence, found: Diagnosis, detail: Detai
     :unexplained => "UNEXPLAINED DISAGREEMENT, which no two faulty instruments account for"
   }
 
-  quiet = quiet_sensors(ring, evidence, found, detail)
+  quiet = left_out(ring, evidence, found, detail)
   kept = ring.sensors().filter(sensor => not quiet.has(sensor))
   "{headline}\n{sensor_table(kept, evidence, found)}{quiet_lines(quiet, ring, evidence)}"
 }
 
-spec fn is_in_dispute(sensor: Sensor, evidence: Evidence) -> Bool {
-  any verdict in evidence.verdicts {
-    verdict.outcome == :disagrees and (verdict.judge == sensor or verdict.subject == sensor)
-  }
-}
-
-// The sensors whose rows are left out. When no explanation fits, every reading has to be shown: the
-// middle of a wide cold spot is in no dispute.
-fn quiet_sensors(ring: Ring, evidence: Evidence, found: Diagnosis, detail: Detail) -> List<Sensor> {
+// The sensors whose rows give way to quiet lines.
+fn left_out(ring: Ring, evidence: Evidence, found: Diagnosis, detail: Detail) -> List<Sensor> {
   claim every sensor: Sensor {
-    result.has(sensor)
-      == (detail == :brief
-        and sensor < ring.size
-        and found is :explained(_, standings)
-        and standings[sensor] == :cleared
-        and not is_in_dispute(sensor, evidence))
+    result.has(sensor) == (detail == :brief and is_quiet(sensor, ring, evidence, found))
   }
 
-  if detail == :full { return [] }
-  :explained(_, standings) = found else return []
-  ring.sensors()
-    .filter(sensor => standings[sensor] == :cleared and not has_opponent(sensor, evidence))
-}
-
-fn has_opponent(sensor: Sensor, evidence: Evidence) -> Bool {
-  claim result == is_in_dispute(sensor, evidence)
-
-  not diagnosis.opponents(sensor, evidence).is_empty()
+  match detail {
+    :full => []
+    :brief => quiet_sensors(ring, evidence, found)
+  }
 }
 
 fn describe_explanations(smallest: [Explanation]) -> Text {
