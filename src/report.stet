@@ -29,7 +29,7 @@ pub fn describe_round(simulation: Simulation, conclusions: [Conclusion], detail:
   groups
     .map((view, sensors) => {
       noun = if sensors.size == 1 { "node" } else { "nodes" }
-      "Round {simulation.round}, {noun} {number_list(sensors)}: {view}\n"
+      "Round {simulation.round}, {noun} {sensor_list(sensors)}: {view}\n"
     })
     .join("")
 }
@@ -104,7 +104,7 @@ fn sensor_table(sensors: [Sensor], evidence: Evidence, found: Diagnosis) -> Text
       "{sensor + 1}",
       reading,
       standing,
-      number_list(diagnosis.opponents(sensor, evidence)),
+      sensor_list(diagnosis.opponents(sensor, evidence)),
     ])
   }
 
@@ -122,7 +122,7 @@ fn quiet_lines(quiet: [Sensor], ring: Ring, evidence: Evidence) -> Text {
 fn quiet_line(quiet: [Sensor], evidence: Evidence) -> Text {
   (lowest, highest) = reading_range(quiet, evidence)
   range = if lowest == highest { "{lowest}" } else { "{lowest} to {highest}" }
-  "quiet: {number_list(quiet)} ({range})\n"
+  "quiet: {sensor_list(quiet)} ({range})\n"
 }
 
 fn reading_range(quiet: [Sensor], evidence: Evidence) -> (Celsius, Celsius) {
@@ -142,7 +142,7 @@ fn describe_watch(node: Node, conclusion: Conclusion, round: RoundNumber) -> Tex
   }
 
   unwatched = node.ring.sensors().filter(sensor => watch.is_unwatched(sensor, round))
-  if not unwatched.is_empty() { lines.add("unwatched: {number_list(unwatched)}\n") }
+  if not unwatched.is_empty() { lines.add("unwatched: {sensor_list(unwatched)}\n") }
   if lines.is_empty() { "all warm\n" } else { lines }
 }
 
@@ -175,10 +175,9 @@ pub fn describe_salt(salt: Salt) -> Text {
   }
 }
 
-// Rounds already count from 1, and number_list takes positions from 0.
 fn round_list(rounds: [RoundNumber]) -> Text {
   noun = if rounds.size == 1 { "round" } else { "rounds" }
-  "{noun} {number_list(rounds.map(round => round - 1))}"
+  "{noun} {number_list(rounds)}"
 }
 
 test round_list {
@@ -187,39 +186,41 @@ test round_list {
   [1, 2, 3, 5] => "rounds 1-3, 5"
 }
 
-// Cuts a list wherever a sensor isn't the next number after the one before it.
-fn stretches(sensors: [Sensor]) -> List<List<Sensor>> {
-  claim every stretch in result {
-    every sensor in stretch { sensors.has(sensor) }
-  }
+fn sensor_list(sensors: [Sensor]) -> Text { number_list(sensors.map(sensor => sensor + 1)) }
 
-  var found = List<List<Sensor>>()
-  for sensor in sensors {
-    if edit found.last() is some(stretch) and stretch[stretch.size - 1] + 1 == sensor {
-      stretch.push(sensor)
-    } else {
-      found.push([sensor])
-    }
-  }
-
-  found
+test sensor_list {
+  []                    => ""
+  [6, 5, 5]             => "6, 7"
+  [0, 1, 2, 3, 5, 7, 8] => "1-4, 6, 8, 9"
 }
 
-// Lists each sensor once, in order, and shortens stretches of three or more, as in "1-4, 6, 7".
-fn number_list(sensors: [Sensor]) -> Text {
-  stretches(Set.of(sensors).keys().sorted())
+// Lists each number once, in order, and shortens stretches of three or more, as in "1-4, 6, 7".
+fn number_list(numbers: [Size]) -> Text {
+  stretches(Set.of(numbers).keys().sorted())
     .map(stretch => {
       if stretch.size >= 3 {
-        "{stretch[0] + 1}-{stretch[stretch.size - 1] + 1}"
+        "{stretch[0]}-{stretch[stretch.size - 1]}"
       } else {
-        stretch.map(sensor => "{sensor + 1}").join(", ")
+        stretch.map(number => "{number}").join(", ")
       }
     })
     .join(", ")
 }
 
-test number_list {
-  []                    => ""
-  [6, 5, 5]             => "6, 7"
-  [0, 1, 2, 3, 5, 7, 8] => "1-4, 6, 8, 9"
+// Cuts a list wherever a number isn't the next after the one before it.
+fn stretches(numbers: [Size]) -> List<List<Size>> {
+  claim every stretch in result {
+    every number in stretch { numbers.has(number) }
+  }
+
+  var found = List<List<Size>>()
+  for number in numbers {
+    if edit found.last() is some(stretch) and stretch[stretch.size - 1] + 1 == number {
+      stretch.push(number)
+    } else {
+      found.push([number])
+    }
+  }
+
+  found
 }
