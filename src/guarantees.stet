@@ -104,7 +104,7 @@ spec fn Simulation.has_alarms_for_lows(self, readings: [Celsius], first_tick: In
 
 // Whoever is faulty, the nodes' evidence is truthful, and the rules about it follow from that.
 proof fn truth_is_kept(simulation: Simulation, readings: [Celsius]) {
-  require readings == simulation.shown
+  require readings == simulation.given_readings
 
   claim simulation.has_only_given_readings(readings)
   claim simulation.does_no_harm(readings)

@@ -119,11 +119,11 @@ fn play(plan: Plan, rounds: [Readings], detail: Detail) -> u8 {
       every earlier in 0..at { not has_low_taken(plan, earlier + 1, rounds[earlier]) }
     }
 
-    invariant if summary.unwatched.is_empty() {
+    invariant if summary.not_fully_watched.is_empty() {
       every report.describe_round(described, _, _) returned _ { described.is_explained_to_all() }
     }
 
-    invariant if summary.unwatched.is_empty() and plan.cold is some(cold) {
+    invariant if summary.not_fully_watched.is_empty() and plan.cold is some(cold) {
       every earlier in rounds[..at] { has_none_below(cold, earlier) }
     }
 

@@ -178,7 +178,7 @@ fn told(plan: Plan, judge: Sensor, take known: Knowledge) -> Knowledge {
 // What a run should print with this limit for cold salt.
 pub fn watch(cold: Celsius, size: Size, played: Played) -> Watched {
   var raised = List.filled(size, List<Had>()), lookouts = List<List<Lookout?>>()
-  var alarmed = List<Int>(), unwatched = List<Int>()
+  var alarmed = List<Int>(), not_fully_watched = List<Int>()
   for at, views in played.views {
     for node in 0..size {
       for had in played.had[at][node] {
@@ -192,12 +192,17 @@ pub fn watch(cold: Celsius, size: Size, played: Played) -> Watched {
       raised[node].retain(low => not is_warm(low.sensor, cold, views[node]))
     }
 
-    shown = List.filled_by(size, node => lookout(cold, size, raised[node], views[node]))
-    lookouts.push(shown)
-    if shown.any(lines => lines is some(said) and said.alarms.size > 0) { alarmed.push(at + 1) }
-    if views.any(view => view is :unexplained(_)) { unwatched.push(at + 1) }
+    round_lookouts = List.filled_by(size, node => lookout(cold, size, raised[node], views[node]))
+    lookouts.push(round_lookouts)
+    if round_lookouts.any(lines => lines is some(said) and said.alarms.size > 0) {
+      alarmed.push(at + 1)
+    }
+
+    if views.any(view => view is :unexplained(_)) { not_fully_watched.push(at + 1) }
     for sensor in 0..size {
-      if not views.any(view => is_warm(sensor, cold, view)) { unwatched.push_unique(at + 1) }
+      if not views.any(view => is_warm(sensor, cold, view)) {
+        not_fully_watched.push_unique(at + 1)
+      }
     }
   }
 
@@ -206,8 +211,8 @@ pub fn watch(cold: Celsius, size: Size, played: Played) -> Watched {
 
   ending = if alarmed.size > 0 {
     Ending { words: "ALARM", rounds: alarmed.sorted(), exit_code: 4 }
-  } else if unwatched.size > 0 {
-    Ending { words: "not fully watched", rounds: unwatched, exit_code: 5 }
+  } else if not_fully_watched.size > 0 {
+    Ending { words: "not fully watched", rounds: not_fully_watched, exit_code: 5 }
   } else {
     Ending { words: "warm throughout", rounds: [], exit_code: 0 }
   }
@@ -259,8 +264,8 @@ fn lookout(cold: Celsius, size: Size, raised: [Had], view: View) -> Lookout? {
   said
 }
 
-fn alarm_words(cold: Celsius, shown: Row?) -> Text {
-  if shown is some(row) and row.reading is some(reading) and reading < cold {
+fn alarm_words(cold: Celsius, table_row: Row?) -> Text {
+  if table_row is some(row) and row.reading is some(reading) and reading < cold {
     if row.standing == "cleared" or row.standing == "-" { return "cold" }
     if row.standing == "faulty" or row.standing == "undecided" { return "cold or faulty" }
   }

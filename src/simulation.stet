@@ -53,7 +53,7 @@ pub type Simulation {
   pub readonly nodes: List<Node>,
 
   // What the instruments show in this round.
-  shown: ProofOnly<List<Celsius>> = proof_only([]),
+  given_readings: ProofOnly<List<Celsius>> = proof_only([]),
 }
   claim @nodes.size == @plan.ring.size
   claim every at, node in @nodes { node.sensor == at and node.ring == @plan.ring }
@@ -74,7 +74,7 @@ pub type Simulation {
 // The world is this round's, or that of any round to come.
 spec fn Simulation.could_be(self, world: World) -> Bool {
   @plan.allows(world)
-    and (world.round > @round or (world.round == @round and world.readings == @shown))
+    and (world.round > @round or (world.round == @round and world.readings == @given_readings))
 }
 
 // Some explanation fits for each node that has a table of this round.
@@ -128,7 +128,7 @@ pub fn Simulation.run_round(edit self, readings: [Celsius]) -> List<Conclusion> 
   claim @has_alarms_for_lows(readings, old @tick + 1)
 
   @round += 1
-  @shown = proof_only(readings)
+  @given_readings = proof_only(readings)
   for step in 0..@plan.ticks_per_round {
     invariant @tick == old @tick + step
     invariant @keeps_watches(old @nodes)
@@ -162,7 +162,7 @@ fn Simulation.cut_power(edit self) {
 }
 
 fn Simulation.measure(edit self, readings: [Celsius]) {
-  proved require readings == @shown, readings.size == @nodes.size
+  proved require readings == @given_readings, readings.size == @nodes.size
   proved require every node in @nodes { (node.saved?.round else 0) < @round }
 
   claim @keeps_watches(old @nodes)

@@ -22,7 +22,7 @@ pub type Summary {
   pub readonly alarmed: List<RoundNumber> = [],
 
   // The rounds in which some sensor was found warm by no node, or some node found no explanation.
-  pub readonly unwatched: List<RoundNumber> = [],
+  pub readonly not_fully_watched: List<RoundNumber> = [],
 
   // The low readings that nodes took, by round and then by sensor.
   pub readonly taken: List<LowReading> = [],
@@ -48,8 +48,8 @@ pub fn Summary.add_round(edit self, simulation: Simulation, conclusions: [Conclu
   proved require simulation.ended_with(conclusions)
 
   // A round passes as watched only if some node found each sensor warm.
-  claim if @unwatched.is_empty() {
-    (old @unwatched).is_empty() and every sensor in 0..simulation.plan.ring.size {
+  claim if @not_fully_watched.is_empty() {
+    (old @not_fully_watched).is_empty() and every sensor in 0..simulation.plan.ring.size {
       any node in simulation.nodes {
         node.watch is some(watch) and watch.warm_rounds.get(sensor) == simulation.round
       }
@@ -57,7 +57,7 @@ pub fn Summary.add_round(edit self, simulation: Simulation, conclusions: [Conclu
   }
 
   // Nor does it pass if any node's disagreement is unexplained, whatever the others found.
-  claim if @unwatched.is_empty() { simulation.is_explained_to_all() }
+  claim if @not_fully_watched.is_empty() { simulation.is_explained_to_all() }
 
   // No low reading that a node took is left out, or forgotten.
   claim every low in old @taken { @taken.has(low) }
@@ -81,7 +81,7 @@ pub fn Summary.add_round(edit self, simulation: Simulation, conclusions: [Conclu
 
   is_watched = simulation.plan.ring.sensors().all(sensor => is_found_warm(sensor, simulation))
     and not conclusions.any(conclusion => conclusion is :diagnosed(:unexplained, _))
-  if not is_watched { @unwatched.push(simulation.round) }
+  if not is_watched { @not_fully_watched.push(simulation.round) }
 }
 
 fn low_taken(node: Node, round: RoundNumber) -> LowReading? {
@@ -110,6 +110,6 @@ pub fn Summary.salt(self) -> Salt {
     return :alarm(rounds, never_shown)
   }
 
-  if not @unwatched.is_empty() { return :not_fully_watched(@unwatched) }
+  if not @not_fully_watched.is_empty() { return :not_fully_watched(@not_fully_watched) }
   :warm
 }
