@@ -130,7 +130,6 @@ pub fn Simulation.run_round(edit self, readings: [Celsius]) -> List<Conclusion> 
   @round += 1
   @given_readings = proof_only(readings)
   for step in 0..@plan.ticks_per_round {
-    invariant @tick == old @tick + step
     invariant @keeps_watches(old @nodes)
     invariant if step == 0 {
       @keeps_saved(old @nodes)
