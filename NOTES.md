@@ -35,7 +35,6 @@ The diagnosis:
 - A sensor is cleared if every explanation that includes it leaves out a neighbor who vouches for
   it, and leaves out nobody who is in dispute with it. Its reading also has to be known, and
   somebody who isn't called faulty has to vouch for it.
-- The tolerance has to allow for the salt's slope over two steps, or sound sensors may be blamed.
 - A difference of exactly the tolerance still agrees.
 - A sensor is plainly off if it reads outside the tolerance of all its sound neighbors. It's found
   even if the other faulty one reads well, but a sensor which that one accuses may stay undecided.
@@ -45,14 +44,11 @@ The diagnosis:
 Faults and outages:
 - A fault reaches an instrument's reading and its own verdicts. It shows one reading in a round, and
   its radio doesn't forge other sensors' reports or round numbers.
-- A node never measures late. One that's down at a round's first tick has no reading for that round,
-  even if it's back a tick later.
 - A liar bends only what it sends. Its own node still knows its true verdicts, so that node's table
   may differ from the others'.
 - A node that's down sends nothing, and a message that reaches it is lost. One that's down at a
   round's last tick gives no diagnosis of that round.
 - An outage that begins after the run's last tick is accepted, and does nothing.
-- A small ring has up to about 150 sensors. Larger ones are accepted, but are slow.
 
 Alarms, with `--cold`:
 - A node that's down at a round's end, or that missed the round, finds nobody warm in it.
